@@ -1,0 +1,71 @@
+// A sheet of dough is a mesh of triangular patches. No thickness is stored: a patch has a fixed
+// volume, so it gets thinner just as fast as it gets larger.
+import ./geometry { Point, Triangle }
+
+// These are the posted limits, in microns.
+pub const tear_limit = 100
+pub const reading_limit = 300
+
+// The corners are positions in the sheet's points, and the volume is in cubic microns. A torn patch
+// keeps its dough, rolled up at the lip of the hole.
+pub data Patch { a: Size, b: Size, c: Size, volume: Size, is_torn: Bool = false }
+
+pub fn Patch.shape(self, points: [Point]) -> Triangle {
+  Triangle { a: points[@a], b: points[@b], c: points[@c] }
+}
+
+pub fn Patch.is_too_thin(self, points: [Point]) -> Bool {
+  2 * Int(@volume) < tear_limit * @shape(points).double_area()
+}
+
+pub fn Patch.is_too_thick(self, points: [Point]) -> Bool {
+  2 * Int(@volume) >= reading_limit * @shape(points).double_area()
+}
+
+// Returns whole microns, rounded down.
+pub fn Patch.thickness(self, points: [Point]) -> Int {
+  spec double_area = @shape(points).double_area()
+
+  // Thickness times area is the patch's dough, and the limits go by that same thickness.
+  claim if double_area > 0 {
+    result * double_area <= 2 * @volume < (result + 1) * double_area
+  }
+
+  claim if double_area > 0 { @is_too_thin(points) == (result < tear_limit) }
+  claim if double_area > 0 { @is_too_thick(points) == (result >= reading_limit) }
+
+  2 * Int(@volume) / max(@shape(points).double_area(), 1)
+}
+
+pub type Sheet { pub readonly points: List<Point>, pub readonly patches: List<Patch> }
+  // No dough is under the limit and still in one piece.
+  claim every patch in @patches { patch.is_torn or not patch.is_too_thin(@points) }
+
+pub fn Sheet.new(take points: List<Point>, patches: [Patch]) -> Sheet {
+  Sheet { patches: patches.map(patch => patch.stretched(points)), points }
+}
+
+fn Patch.stretched(self, points: [Point]) -> Patch {
+  Patch { ..self, is_torn: @is_torn or @is_too_thin(points) }
+}
+
+pub fn Sheet.volume(self) -> Int { @patches.sum(patch => Int(patch.volume)) }
+
+pub fn Sheet.torn_count(self) -> Int { @patches.count(patch => patch.is_torn) }
+
+// Moves every point. This is the only way in which a sheet changes.
+pub fn Sheet.stretch(edit self, take points: List<Point>) {
+  require points.size == @points.size
+  claim @points == old points
+  claim @volume() == old @volume()
+  claim is_one_stretch(old self, self)
+
+  self = Sheet(points, @patches)
+}
+
+// Each patch keeps its corners and its dough. It's torn just if it was before, or is now too thin.
+pub spec fn is_one_stretch(before: Sheet, after: Sheet) -> Bool {
+  after.patches.size == before.patches.size and every i, patch in before.patches {
+    after.patches[i] == Patch { ..patch, is_torn: patch.is_torn or patch.is_too_thin(after.points) }
+  }
+}
