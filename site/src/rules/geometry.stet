@@ -7,6 +7,9 @@ pub const microns_per_mm = 1000
 // The flight and the drawings work in millimeters, and needn't be exact.
 pub type Vector = vectors.Vec2<F64>
 
+// Returns the unit vector that's this many radians clockwise from the right.
+pub fn heading(angle: F64) -> Vector { vec2(angle.cos(), angle.sin()) }
+
 pub data Point { x: Int, y: Int }
 
 pub fn Point.nearest(mm: Vector) -> Point {
