@@ -1,0 +1,53 @@
+import ./sheet { Patch }
+
+const side = 100_000
+
+// Returns a row of 10 cm squares of dough, with these thicknesses in microns.
+fn strip(thicknesses: [Int]) -> Sheet {
+  points = List.filled_by(2 * thicknesses.size + 2, i => Point { x: i / 2 * side, y: i % 2 * side })
+  var patches = List<Patch>()
+  for i, thickness in thicknesses {
+    volume = thickness * side * side / 2
+    patches.push(Patch { a: 2 * i, b: 2 * i + 2, c: 2 * i + 1, volume })
+    patches.push(Patch { a: 2 * i + 2, b: 2 * i + 3, c: 2 * i + 1, volume })
+  }
+
+  Sheet(points, patches)
+}
+
+fn word_between(left_cm: Int, right_cm: Int) -> Word {
+  Word {
+    text: "rum",
+    box: Box { left: left_cm * 10_000, top: 30_000, right: right_cm * 10_000, bottom: 70_000 },
+  }
+}
+
+const four_squares = Box { left: 0, top: 0, right: 4 * side, bottom: side }
+
+test "only the word under thin, whole dough scores" {
+  words = [word_between(2, 8), word_between(12, 18), word_between(22, 28), word_between(32, 38)]
+  score = score_of(strip([299, 300, 99]), words, four_squares)
+  expect score.verdicts == [:legible, :thick, :torn, :bare]
+  expect score.percent_covered == 50
+  expect score.points() == 60
+}
+
+test "a word is lost if just one end of it is under bad dough, or under none" {
+  word = word_between(2, 11)
+  expect verdict_on(word, strip([200, 400])) == :thick
+  expect verdict_on(word, strip([200, 50])) == :torn
+  expect verdict_on(word, strip([200])) == :bare
+}
+
+test "a word under many patches scores once" {
+  expect score_of(strip([200, 200, 200, 200]), [word_between(1, 39)], four_squares).points() == 110
+}
+
+test "a star is for half the words, two for all, and three for a covered table with no tears" {
+  words = [word_between(2, 8), word_between(12, 18)]
+  expect score_of(strip([400, 400, 200, 200]), words, four_squares).stars() == 0
+  expect score_of(strip([200, 400, 200, 200]), words, four_squares).stars() == 1
+  expect score_of(strip([200, 200, 200]), words, four_squares).stars() == 2
+  expect score_of(strip([200, 200, 200, 200, 50]), words, four_squares).stars() == 2
+  expect score_of(strip([200, 200, 200, 200]), words, four_squares).stars() == 3
+}
