@@ -21,15 +21,15 @@ const damping = 0.09
 // This is the share of its stretch that dough takes into its resting shape in a second.
 const creep = 1.6
 
-// A patch that's half as thick as the rest gives way 2^0.25 times as fast. A hole gapes, and the
-// dough at its lip carries the load that the hole doesn't.
-const hole_weakness = 2.2
-const lip_weakness = 1.25
+// A hole gapes, and the dough at its lip carries the load that the hole doesn't.
+const hole_weakness = 1.5
+const lip_weakness = 1.15
 
 data Node { at: Vector, rest: Vector, velocity: Vector = vec2(0.0, 0.0) }
 
 // How much larger the toss would make a patch, all round and along the line of the grip.
 data Pull { round: F64, along: F64 }
+Pull is vector
 
 pub type Flight {
   pub readonly toss: Toss,
@@ -42,24 +42,26 @@ pub fn Flight.new(dough: Sheet, toss: Toss) -> Flight {
   nodes = dough.points.map(point => Node { at: point.in_mm(), rest: point.in_mm() })
   radius = (area_mm(dough) / math.pi).sqrt()
   grip = toss.grip.place_on(dough)
+
+  // The air slows a wide sheet, which makes the last tosses the finest, and keeps it in the room.
+  furthest = nodes.map(node => node.at.length()).max() else 0.0
+  strength = (270.0 / radius).sqrt() / (1.0 + (furthest / 900.0).powi(8))
   pulls = dough.patches.map(patch => {
-    pull_at(patch.shape(dough.points).middle() - grip, radius, toss)
+    pull_at((patch.shape(dough.points).middle() - grip) * (1.0 / radius), toss) * strength
   })
 
   Flight { toss, nodes, pulls }
 }
 
 // Spin spreads the whole sheet, and most of all round the grip. Lift from an off-center grip draws
-// out a band of dough, along the line from the grip through the middle.
-fn pull_at(from_grip: Vector, radius: F64, toss: Toss) -> Pull {
-  nearness = bell(from_grip.length() / (0.75 * radius))
-  band = bell(from_grip.cross(toss.grip.direction()) / (0.5 * radius))
-
-  // The air slows a wide sheet, which also makes the last tosses the finest.
-  strength = (270.0 / radius).sqrt()
+// out a band of dough, along the line from the grip through the middle. Here the sheet's radius
+// is 1.
+fn pull_at(from_grip: Vector, toss: Toss) -> Pull {
+  nearness = bell(from_grip.length() / 0.75)
+  band = bell(from_grip.cross(toss.grip.direction()) / 0.5)
   Pull {
-    round: strength * share(toss.spin) * (0.12 + 0.08 * nearness),
-    along: strength * share(toss.lift) * share(toss.grip.reach) * (0.06 + 0.12 * band),
+    round: share(toss.spin) * (0.115 + 0.11 * nearness),
+    along: share(toss.lift) * share(toss.grip.reach) * (0.09 + 0.07 * band),
   }
 }
 
@@ -95,8 +97,7 @@ fn Flight.push_corners(edit self, dough: Sheet) {
   (effort, axis) = (@effort(), @toss.grip.direction())
   for i, weakness in weaknesses(dough) {
     patch = dough.patches[i]
-    give = effort * weakness
-    pull = Pull { round: @pulls[i].round * give, along: @pulls[i].along * give }
+    pull = @pulls[i] * (effort * weakness)
     push_apart(edit @nodes, patch.a, patch.b, pull, axis)
     push_apart(edit @nodes, patch.b, patch.c, pull, axis)
     push_apart(edit @nodes, patch.c, patch.a, pull, axis)

@@ -4,15 +4,15 @@ import ./rolling { Ball }
 
 // The table's width and depth are in millimeters.
 pub table Recipe | label: Str | title: Str        | width: Int | depth: Int {
-  apple          | "Apple"    | "Apfelstrudel"    | 1100       | 800
+  apple          | "Apple"    | "Apfelstrudel"    | 1200       | 760
   cheese         | "Cheese"   | "Topfenstrudel"   | 1400       | 660
   cherry         | "Cherry"   | "Weichselstrudel" | 1240       | 860
 }
 
 pub table ball_for(recipe: Recipe) -> Ball {
-  :apple  => Ball { grams: 340, seed: 4, lumpiness: 0.12 }
+  :apple  => Ball { grams: 330, seed: 4, lumpiness: 0.12 }
   :cheese => Ball { grams: 320, seed: 11, lumpiness: 0.18 }
-  :cherry => Ball { grams: 330, seed: 7, lumpiness: 0.28 }
+  :cherry => Ball { grams: 360, seed: 7, lumpiness: 0.28 }
 }
 
 // No recipe uses a word twice, so there's no doubt about what it means for one to score once.

@@ -1,0 +1,69 @@
+// One game is five tosses of one sheet, and then its score.
+import ./flight { Flight }
+import ./recipe { Recipe, ball_for }
+import ./rolling { roll_out }
+import ./score { Score, score_of }
+import ./sheet { Sheet, is_one_stretch }
+import ./toss { Toss }
+
+pub const tosses_per_game = 5
+
+pub type Phase = aiming | flying(Flight) | scored(Score)
+
+pub type Game {
+  pub readonly recipe: Recipe,
+  pub readonly dough: Sheet,
+  pub readonly tosses_made: Int = 0,
+  pub readonly phase: Phase = :aiming,
+  starting_volume: Int,
+}
+  claim @dough.patches.sum(patch => Int(patch.volume)) == @starting_volume
+  claim match @phase {
+    :aiming => 0 <= @tosses_made < 5
+    :flying(_) => 1 <= @tosses_made <= 5
+    :scored(_) => @tosses_made == 5
+  }
+
+pub fn Game.new(recipe: Recipe) -> Game {
+  dough = roll_out(ball_for(recipe))
+  Game { recipe, starting_volume: dough.volume(), dough }
+}
+
+// Returns false if the dough isn't in the player's hands.
+pub fn Game.toss(edit self, toss: Toss) -> Bool {
+  claim result == (old @phase is :aiming)
+  claim @tosses_made == old @tosses_made + if result { 1 } else { 0 }
+  claim identical(@dough, old @dough)
+
+  if @phase is not :aiming { return false }
+  @phase = :flying(Flight(@dough, toss))
+  @tosses_made += 1
+  true
+}
+
+// Moves a flight on by one step.
+pub fn Game.step(edit self) {
+  claim @starting_volume == old @starting_volume
+  claim if old @phase is :flying(_) {
+    is_one_stretch(old @dough, @dough)
+  } else {
+    identical(self, old self)
+  }
+
+  // No hole ever heals.
+  claim every i, patch in old @dough.patches {
+    if patch.is_torn { @dough.patches[i].is_torn }
+  }
+
+  if edit @phase is :flying(flight) {
+    @dough.stretch(flight.step(@dough))
+    if flight.is_over() { @phase = @phase_on_landing() }
+  }
+}
+
+fn Game.phase_on_landing(self) -> Phase {
+  if not @is_out_of_tosses() { return :aiming }
+  :scored(score_of(@dough, @recipe.words(), @recipe.table_top()))
+}
+
+pub fn Game.is_out_of_tosses(self) -> Bool { @tosses_made == tosses_per_game }

@@ -1,0 +1,35 @@
+// Whole games, for the tests of the rules and of the page.
+import ./game { Game }
+import ./recipe { Recipe }
+import ./toss { Bearing, Grip, Percent, Toss }
+
+pub fn toss_of(lift: Percent, spin: Percent, reach: Percent, bearing: Bearing) -> Toss {
+  Toss { lift, spin, grip: Grip { reach, bearing } }
+}
+
+pub fn played(recipe: Recipe, tosses: [Toss]) -> Game {
+  var game = Game(recipe)
+  for toss in tosses {
+    _ = game.toss(toss)
+    while game.phase is :flying(_) { game.step() }
+  }
+
+  game
+}
+
+// A search found these. Any change to the flight is likely to need new ones.
+pub fn perfect_tosses(recipe: Recipe) -> List<Toss> {
+  choices = match recipe {
+    :apple => [
+      (80, 60, 45, 55), (100, 55, 85, 290), (45, 70, 80, 220), (70, 65, 55, 165), (50, 30, 5, 45),
+    ]
+    :cheese => [
+      (75, 55, 30, 90), (85, 65, 40, 275), (85, 70, 65, 240), (100, 70, 65, 105), (30, 20, 0, 135),
+    ]
+    :cherry => [
+      (45, 75, 80, 65), (80, 70, 50, 305), (60, 55, 40, 235), (90, 75, 75, 90), (10, 60, 20, 130),
+    ]
+  }
+
+  choices.map(((lift, spin, reach, bearing)) => toss_of(lift, spin, reach, bearing))
+}
