@@ -1,0 +1,37 @@
+// The canvas.
+import browser
+import ./drawing/scene
+import ./play
+
+const most_pixels_across = 1800
+
+var pixels_across = 1000
+
+// The window is a little wider than the canvas, which is near enough to keep the picture sharp.
+task fit_to_window {
+  loop {
+    (width, height) = Window.size()
+    wanted = F64(min(width, height * 5 / 4)) * window.device_pixel_ratio
+    @pixels_across = wanted.to_int_clamped(600, most_pixels_across) / 4 * 4
+    await Window.wait_for(["resize"])
+  }
+}
+
+task paint {
+  restart on play.current, @pixels_across
+
+  await next_draw()
+  canvas = document.element("canvas#stage")
+  pen = canvas.get_context("2d") else return
+  scene.draw(pen, play.current)
+}
+
+pub view Stage() {
+  <canvas
+    id="stage"
+    width={@pixels_across}
+    height={@pixels_across * 3 / 4}
+    role="img"
+    aria-label="A table whose cloth has the recipe for {play.current.recipe.title}"
+  ></canvas>
+}
