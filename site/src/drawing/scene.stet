@@ -4,6 +4,8 @@ import vectors { vec3 }
 import ../rules/game { Game }
 import ./camera { Camera, picture_height, picture_width }
 import ./cloth
+import ./dough
+import ./drape
 import ./painter { Painter }
 
 pub fn draw(pen: CanvasRenderingContext2D, game: Game) {
@@ -17,4 +19,6 @@ pub fn draw(pen: CanvasRenderingContext2D, game: Game) {
   painter = Painter { pen, camera: Camera(vec3(0.0, -100.0, 0.0), 54.0, 0.56) }
   painter.block("#4a2c1c", 0, 0, picture_width, picture_height)
   cloth.draw_table(painter, game.recipe)
+  places = game.dough.points.map(point => vec3(point.in_mm().x, point.in_mm().y, 80.0))
+  dough.draw_dough(painter, game.dough, places, drape.table_corner(game.recipe))
 }
