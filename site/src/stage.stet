@@ -18,12 +18,12 @@ task fit_to_window {
 }
 
 task paint {
-  restart on play.current, @pixels_across
+  restart on play.current, play.current_pose, @pixels_across
 
   await next_draw()
   canvas = document.element("canvas#stage")
   pen = canvas.get_context("2d") else return
-  scene.draw(pen, play.current)
+  scene.draw(pen, play.current, play.current_pose)
 }
 
 pub view Stage() {

@@ -10,8 +10,7 @@ import ./sheet { Sheet }
 import ./toss { Toss, share }
 
 // The step is fixed, so a toss ends the same way at any frame rate.
-pub const steps_per_second = 90
-const step_seconds = 1.0 / F64(steps_per_second)
+pub const step_seconds = 1.0 / 90.0
 pub const settling_seconds = 0.7
 
 // These two are for one step. A much stiffer mesh would shake itself apart.

@@ -1,0 +1,96 @@
+// Places the flat sheet in the room: on the fists, in the air or over the table. It's all for show,
+// and has no effect on the stretch.
+import math { pi, tau }
+import vectors { vec3 }
+import ../rules/flight { settling_seconds }
+import ../rules/game { Game }
+import ../rules/geometry { Vector, heading }
+import ../rules/toss { Toss, share }
+import ./camera { Camera, Place }
+import ./drape { draped, table_corner }
+import ./easing { ease }
+
+pub const held_height = 90.0
+
+// The seconds are since the dough left the fists, and the extent is its furthest x and y.
+pub data Pose {
+  toss: Toss,
+  seconds: F64,
+  is_last: Bool,
+  grip: Vector,
+  extent: Vector,
+  table_corner: Vector,
+}
+
+pub fn Pose.new(game: Game, aim: Toss, seconds_since_step: F64 = 0.0) -> Pose {
+  (toss, seconds) = match game.phase {
+    :aiming => (aim, 0.0)
+    :flying(flight) => (flight.toss, flight.seconds() + seconds_since_step)
+    :scored(_) => (aim, aim.seconds_aloft() + settling_seconds)
+  }
+
+  var extent = vectors.vec2(0.0, 0.0)
+  for point in game.dough.points { extent = extent.max(point.in_mm().abs()) }
+
+  Pose {
+    toss,
+    seconds,
+    extent,
+    is_last: game.is_out_of_tosses(),
+    grip: toss.grip.place_on(game.dough),
+    table_corner: table_corner(game.recipe),
+  }
+}
+
+// This goes from 0 to 1 while the dough is in the air.
+pub fn Pose.progress(self) -> F64 { min(@seconds / @toss.seconds_aloft(), 1.0) }
+
+// This goes from 0 to 1 after it has come down.
+pub fn Pose.settled(self) -> F64 {
+  ease(@toss.seconds_aloft(), @toss.seconds_aloft() + settling_seconds, @seconds)
+}
+
+// This is 0 at both ends of the flight, and 1 at the top.
+fn Pose.arc(self) -> F64 { 4.0 * @progress() * (1.0 - @progress()) }
+
+fn Pose.peak_height(self) -> F64 { 330.0 + 560.0 * share(@toss.lift) }
+
+pub fn Pose.place(self, flat: Vector) -> Place {
+  outwardness = flat.over(@extent).length_squared()
+  angle = flat.y.atan2(flat.x)
+
+  // It makes whole turns, so it comes down facing the way that it was aimed.
+  turns = (share(@toss.spin) * 3.0).ceil() * (@progress() * pi / 2.0).sin()
+  pivot = @grip * 0.3
+  spun = pivot + (flat - pivot).rotate(heading(turns * tau))
+
+  flutter = ease(0.0, 0.2, @seconds) * (1.0 - @settled())
+  ripple = (5.0 * angle - 11.0 * @seconds).sin() + 0.7 * (3.0 * angle + 7.0 * @seconds).sin()
+  droop = 0.25 * (7.0 * angle).sin() + 0.12 * (12.0 * angle).sin() - 0.5
+  waves = outwardness * (ripple * flutter + droop * (1.0 - flutter)) * (12.0 + 0.022 * @extent.y)
+
+  // The air holds the rim back on the way up, and is trapped under the middle on the way down.
+  billow = flutter * (0.7 - outwardness) * 0.16 * @extent.y * (1.0 - @arc())
+  lean = 0.2 * @arc() * share(@toss.grip.reach) * flat.dot(@toss.grip.direction())
+  height = held_height + @peak_height() * @arc() + waves + billow + lean
+  aloft = vec3(spun.x, spun.y, height)
+  if @is_last { aloft.mix(draped(flat, @table_corner), @settled()) } else { aloft }
+}
+
+// The camera steps back as the sheet grows, looks up to follow a toss, and leans over the table to
+// read the result.
+pub fn Pose.camera(self) -> Camera {
+  end = @toss.seconds_aloft() + settling_seconds
+  looking_up =
+    ease(0.0, 0.5 * @toss.seconds_aloft(), @seconds) - ease(0.45 * end, end - 0.2, @seconds)
+  reading = if @is_last { ease(end - 1.0, end, @seconds) } else { 0.0 }
+
+  aiming_zoom = min(0.56, min(440.0 / max(@extent.x, @table_corner.x + 100.0), 325.0 / @extent.y))
+  reading_zoom = min(430.0 / @table_corner.x, 295.0 / @table_corner.y)
+  zoom = aiming_zoom + (reading_zoom - aiming_zoom) * reading
+  Camera(
+    vec3(0.0, -60.0 * (1.0 - reading), (60.0 + 0.52 * @peak_height()) * looking_up),
+    56.0 - 24.0 * looking_up + 22.0 * reading,
+    zoom * (1.0 - 0.14 * looking_up),
+  )
+}
