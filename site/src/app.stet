@@ -1,10 +1,26 @@
+import icons { Icon }
+import ./controls { Controls }
 import ./play
 import ./stage { Stage }
 
 view Page() {
-  <main>
-    <header><h1>"Toss the Strudel Dough"</h1></header>
-    <Stage/>
-    <button on.click={play.toss_dough()}>"Toss"</button>
+  <main class="light">
+    <Header/>
+    <div class="scene"><Stage/></div>
+    <div class="panel"><Controls/></div>
   </main>
+}
+
+view Header() {
+  <header>
+    <hgroup>
+      <h1>"Toss the Strudel Dough"</h1>
+      <p>"Five tosses to cover the table, thin enough to read through."</p>
+    </hgroup>
+    <div class="tools">
+      <button class="ghost icon" aria-label="Start over" on.click={play.start(play.current.recipe)}>
+        <Icon name={icons.rotate_ccw}/>
+      </button>
+    </div>
+  </header>
 }

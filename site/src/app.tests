@@ -1,27 +1,58 @@
-import test_tabs { TestColor, css, open_tab, wait }
+import test_tabs { css, wait }
+import ./rules/plays { toss_of }
+import ./steps { make_tosses, open_game, set_sliders, shows_cloth, sliders }
 
 with test_tabs
 
-test "the table has a blue cloth" {
-  tab = open_tab("/")
-  box = tab.bounding_box(css("canvas"))
-  color = tab.color_at(css("canvas"), box.width * 0.21, box.height * 0.5)
-  expect color == TestColor { r: 0x7f, g: 0xb0, b: 0xd8, a: 255 }
+const middling = toss_of(50, 50, 0, 90)
+
+test "dough hides the middle of the cloth, and a toss spreads it further" {
+  tab = open_game()
+  expect not shows_cloth(tab, 500.0, 375.0) and shows_cloth(tab, 670.0, 375.0)
+  make_tosses(tab, [middling])
+  expect not shows_cloth(tab, 670.0, 375.0) and shows_cloth(tab, 210.0, 375.0)
 }
 
-test "fresh dough hides the cloth in the middle of the table" {
-  tab = open_tab("/")
-  box = tab.bounding_box(css("canvas"))
-  color = tab.color_at(css("canvas"), box.width * 0.5, box.height * 0.5)
-  expect color.r > 230 and color.g > 200 and color.b < 190
+test "the sliders say what they're set to" {
+  tab = open_game()
+  set_sliders(tab, toss_of(10, 20, 30, 225))
+  expect sliders(tab) == ["10%", "20%", "30%", "near left"]
 }
 
-test "a toss spreads the dough over more of the cloth" {
-  tab = open_tab("/")
-  tab.set_frame_rate(4)
-  box = tab.bounding_box(css("canvas"))
-  expect tab.color_at(css("canvas"), box.width * 0.67, box.height * 0.5).r < 150
+test "a double click makes one toss" {
+  tab = open_game()
+  tab.double_click("Toss")
+  expect tab.is_visible("In the air…") and tab.is_visible("Toss 1 of 5")
+  wait(8s)
+  expect tab.is_visible("Toss 2 of 5") and tab.count(css(".ball.used")) == 1
+}
+
+test "dough waits in the air while the tab is hidden" {
+  tab = open_game()
   tab.click("Toss")
+  wait(500ms)
+  tab.hide()
+  wait(1m)
+  tab.show()
+  wait(500ms)
+  expect tab.is_visible("In the air…")
+  wait(3s)
+  expect tab.is_visible("Toss 2 of 5")
+}
+
+test "starting over in mid-air gives fresh dough, which stays put" {
+  tab = open_game()
+  tab.click("Toss")
+  wait(1s)
+  tab.click("Start over")
   wait(4s)
-  expect tab.color_at(css("canvas"), box.width * 0.67, box.height * 0.5).r > 200
+  expect tab.is_visible("Toss 1 of 5") and shows_cloth(tab, 670.0, 375.0)
+}
+
+test "a phone shows the picture and the Toss button at once" {
+  tab = open_game()
+  tab.resize(390, 844)
+  button = tab.bounding_box("Toss")
+  expect not tab.overflows_horizontally(css("html"))
+  expect button.y + button.height - tab.bounding_box(css("canvas")).y < 700.0
 }

@@ -2,22 +2,33 @@
 import ./drawing/pose { Pose }
 import ./rules/flight { step_seconds }
 import ./rules/game { Game }
-import ./rules/toss { Toss }
+import ./rules/recipe { Recipe }
+import ./rules/toss { Grip, Toss }
 
-const first_aim = Toss { lift: 50, spin: 50 }
+const first_aim = Toss { lift: 40, spin: 45 }
 
 pub var current = Game(:apple)
 pub var aim = first_aim
 var seconds_since_step = 0.0
 
+pub live is_flying = @current.phase is :flying(_)
+pub live is_aiming = @current.phase is :aiming
+pub live toss_number = @current.tosses_made + if @is_aiming { 1 } else { 0 }
 pub live current_pose = Pose(@current, @aim, seconds_since_step: @seconds_since_step)
 
+pub fn start(recipe: Recipe) {
+  @current = Game(recipe)
+  @aim = first_aim
+}
+
 pub fn set_aim(toss: Toss) { @aim = toss }
+
+pub fn set_grip(grip: Grip) { @aim.grip = grip }
 
 pub fn toss_dough() { _ = @current.toss(@aim) }
 
 task fly {
-  run while @current.phase is :flying(_)
+  run while @is_flying
 
   var last_frame = await Window.next_frame()
   loop {

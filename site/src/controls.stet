@@ -1,0 +1,88 @@
+// The sliders that aim a toss, and the button that makes it.
+import ./play
+import ./rules/game { tosses_per_game }
+import ./rules/toss { Bearing, Grip, Percent, Toss }
+import ./wording
+
+pub view Controls() {
+  aim = play.aim
+
+  <section class="controls" aria-label="Your toss">
+    <TossCount/>
+    <Slider
+      label="Lift"
+      hint="Keeps it up, and stretching, for longer."
+      percent={aim.lift}
+      on.slide={play.set_aim(Toss { ..play.aim, lift: value })}
+    />
+    <Slider
+      label="Spin"
+      hint="Spreads it, most of all round your grip."
+      percent={aim.spin}
+      on.slide={play.set_aim(Toss { ..play.aim, spin: value })}
+    />
+    <Slider
+      label="Grip off center"
+      hint="With lift, draws it out along that line."
+      percent={aim.grip.reach}
+      on.slide={play.set_grip(Grip { ..play.aim.grip, reach: value })}
+    />
+    <SideSlider bearing={aim.grip.bearing}/>
+    // A disabled button would lose the focus at every toss.
+    <button
+      id="toss"
+      class="primary big"
+      aria-disabled={play.is_flying}
+      on.click={play.toss_dough()}
+    >
+      if play.is_flying {
+        "In the air…"
+      } else if play.toss_number == tosses_per_game {
+        "Toss onto the table"
+      } else {
+        "Toss"
+      }
+    </button>
+  </section>
+}
+
+view TossCount() {
+  <div class="toss-count">
+    <h2>"Toss {play.toss_number} of {tosses_per_game}"</h2>
+    for number in 1..=tosses_per_game {
+      <span class="ball" class.used={number <= play.current.tosses_made}></span>
+    }
+  </div>
+}
+
+view Slider(label: Str, hint: Str, percent: Percent, on.slide: Percent) {
+  <label class="slider">
+    <b>{label}</b>
+    <span class="number">"{percent}%"</span>
+    <input
+      type="range"
+      aria-label={label}
+      min="0"
+      max="100"
+      value={percent}
+      on.input={on.slide(value)}
+    />
+    <small>{hint}</small>
+  </label>
+}
+
+view SideSlider(bearing: Bearing) {
+  <label class="slider">
+    <b>"Grip side"</b>
+    <span class="number">{wording.side(bearing)}</span>
+    <input
+      type="range"
+      aria-label="Grip side"
+      aria-valuetext="{wording.side(bearing)}, {bearing} degrees"
+      min="0"
+      max="359"
+      value={bearing}
+      on.input={play.set_grip(Grip { ..play.aim.grip, bearing: value })}
+    />
+  </label>
+}

@@ -1,0 +1,43 @@
+// What a player does and sees, for the page tests.
+import test_tabs { BrowserTab, TestColor, css, open_tab, wait }
+import ./rules/toss { Toss }
+
+pub fn open_game() -> BrowserTab {
+  tab = open_tab("/")
+  tab.set_frame_rate(4)
+  tab
+}
+
+pub fn set_sliders(tab: BrowserTab, toss: Toss) {
+  tab.type("Lift", "{toss.lift}")
+  tab.type("Spin", "{toss.spin}")
+  tab.type("Grip off center", "{toss.grip.reach}")
+  tab.type("Grip side", "{toss.grip.bearing}")
+}
+
+pub fn sliders(tab: BrowserTab) -> List<Text> { tab.texts(css(".slider .number")) }
+
+pub fn make_tosses(tab: BrowserTab, tosses: [Toss]) {
+  for toss in tosses {
+    set_sliders(tab, toss)
+    tab.click(css("#toss"))
+    wait(4s)
+  }
+}
+
+// Converts from the picture's units, in which it's 1000 by 750, to pixels.
+pub fn pixel(tab: BrowserTab, x: F64, y: F64) -> (F64, F64) {
+  scale = tab.bounding_box(css("canvas")).width / 1000.0
+  (x * scale, y * scale)
+}
+
+pub fn color_at(tab: BrowserTab, x: F64, y: F64) -> TestColor {
+  (across, down) = pixel(tab, x, y)
+  tab.color_at(css("canvas"), across, down)
+}
+
+// The cloth and its ink are blue, and nothing is when it's seen through dough.
+pub fn shows_cloth(tab: BrowserTab, x: F64, y: F64) -> Bool {
+  color = color_at(tab, x, y)
+  color.b > color.r + 20
+}

@@ -1,0 +1,13 @@
+// Puts the game's numbers into words.
+import ./rules/toss { Bearing }
+
+pub table side(bearing: Bearing) -> Str {
+  23..=67   => "far right"
+  68..=112  => "right"
+  113..=157 => "near right"
+  158..=202 => "near side"
+  203..=247 => "near left"
+  248..=292 => "left"
+  293..=337 => "far left"
+  else      => "far side"
+}
