@@ -4,6 +4,7 @@ import ../rules/game { Game }
 import ./camera { Camera, picture_height, picture_width }
 import ./cloth
 import ./dough
+import ./kitchen
 import ./painter { Painter }
 import ./pose { Pose }
 
@@ -16,7 +17,7 @@ pub fn draw(pen: CanvasRenderingContext2D, game: Game, pose: Pose) {
   pen.line_cap = :round
 
   painter = Painter { pen, camera: pose.camera() }
-  painter.block("#4a2c1c", 0, 0, picture_width, picture_height)
+  kitchen.draw_kitchen(painter)
   cloth.draw_table(painter, game.recipe)
   places = game.dough.points.map(point => pose.place(point.in_mm()))
   dough.draw_dough(painter, game.dough, places, pose.table_corner)
