@@ -11,7 +11,7 @@
   --panel-width: 21rem;
 }
 
-body { background: #f6ecd8; }
+html, main { background: #f6ecd8; }
 
 /* The picture is as large as fits between the header and the advice. */
 main {
@@ -33,7 +33,7 @@ main > header {
 }
 
 h1 { font-size: 2rem; font-style: italic; line-height: 1.1; color: var(--primary-text); }
-h2 { font-size: 1.35rem; }
+h2 { margin: 0; font-size: 1.35rem; }
 
 .tools { display: flex; gap: 0.25rem; align-items: center; }
 
@@ -76,7 +76,8 @@ canvas { display: block; width: 100%; height: auto; }
 
 .ball.used { border-style: dashed; background: none; }
 
-.slider { grid-template-columns: 1fr auto; gap: 0; }
+.slider { display: grid; grid-template-columns: 1fr auto; gap: 0; }
+.slider b, .slider .number { grid-column: auto; }
 .slider input, .slider small { grid-column: 1 / -1; }
 .slider input { width: 100%; height: 1.4rem; min-height: 0; margin: 0; }
 

@@ -7,6 +7,7 @@ import ../rules/sheet { Sheet, reading_limit, tear_limit }
 import ./camera { Place, picture_height, picture_width }
 import ./drape { rectangle }
 import ./easing { ease }
+import ./flour
 import ./painter { Painter }
 import ./raster { Color, Corner, Raster }
 
@@ -28,10 +29,11 @@ pub fn draw_dough(painter: Painter, dough: Sheet, places: [Place], table_corner:
   pen.clip(edge, :evenodd)
   tint_what_is_behind(painter)
   draw_raster(pen, shade(dough, places, spots))
+  flour.draw_dusting(painter, dough, spots)
   pen.restore()
 
   // The rim and the lip of each hole are rolled, so they're solid however thin the sheet is.
-  for (color, width) in [("rgb(110 70 25 / 0.55)", 6.0), ("#f8e9c4", 3.5)] {
+  for (color, width) in [("rgb(190 140 70 / 0.35)", 7.5), ("#f8e7bd", 4.0)] {
     pen.stroke_style = color
     pen.line_width = width
     pen.stroke(edge)
@@ -56,7 +58,7 @@ fn draw_shadow(painter: Painter, loops: [Loop], places: [Place], table_corner: V
   pen.begin_path()
   painter.trace(rectangle(table_corner))
   pen.clip()
-  pen.fill_style = "rgb(10 25 60 / 0.16)"
+  pen.fill_style = "rgb(10 25 60 / {(0.22 * ease(0.0, 80.0, places[0].z)).to_fixed(2)})"
   pen.fill(rounded_path(loops, spots), :evenodd)
   pen.restore()
 }
@@ -108,8 +110,10 @@ fn Surface.color(self) -> Color {
   microns = @thickness / @patches
   cream = vec3(255.0, 243.0, 210.0).mix(vec3(240.0, 208.0, 146.0), ease(150.0, 1900.0, microns))
   blush = 1.0 - ease(F64(tear_limit), F64(warning_limit), microns)
-  light = 0.6 + 0.5 * @facing.normalize_or_zero().dot(toward_light)
-  lit = cream.mix(vec3(255.0, 120.0, 105.0), blush) * light
+
+  // The shadows are warm, since some light comes through.
+  shadow = toward_light.z - @facing.normalize_or_zero().dot(toward_light)
+  lit = cream.mix(vec3(255.0, 120.0, 105.0), blush) - vec3(85.0, 120.0, 150.0) * shadow
   vec4(lit.x, lit.y, lit.z, 255.0 * opacity(microns))
 }
 

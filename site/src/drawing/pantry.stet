@@ -19,7 +19,7 @@ pub fn draw_ingredients(painter: Painter) {
 fn draw_flour(painter: Painter, x: F64) {
   painter.oval(shadow, x + 14.0, 26, 115, 24)
   painter.block("#dcc59a", x - 95.0, -120, 190, 155, rounding: 34)
-  painter.oval("#fffdf6", x, -125, 76, 42)
+  painter.oval("#fffdf6", x, -128, 80, 34)
   painter.block("#c4a877", x - 102.0, -128, 204, 38, rounding: 19)
   painter.pen.font = "bold 46px {typeface}"
   painter.pen.fill_style = "#27578a"

@@ -72,9 +72,22 @@ pub fn Pose.place(self, flat: Vector) -> Place {
   // The air holds the rim back on the way up, and is trapped under the middle on the way down.
   billow = flutter * (0.7 - outwardness) * 0.16 * @extent.y * (1.0 - @arc())
   lean = 0.2 * @arc() * share(@toss.grip.reach) * flat.dot(@toss.grip.direction())
-  height = held_height + @peak_height() * @arc() + waves + billow + lean
+  knuckles = 26.0 * (1.0 - flutter) * (1.0 - ease(30.0, 150.0, (flat - @grip).length()))
+  height = held_height + @peak_height() * @arc() + waves + billow + lean + knuckles
   aloft = vec3(spun.x, spun.y, height)
   if @is_last { aloft.mix(draped(flat, @table_corner), @settled()) } else { aloft }
+}
+
+// The fists follow the dough up and draw back. They return to catch it, unless it's the last toss.
+pub fn Pose.fists(self) -> Place {
+  thrust = ease(0.0, 0.12, @progress()) - ease(0.12, 0.5, @progress())
+  back = if @is_last {
+    2200.0 * ease(0.1, 1.0, @progress())
+  } else {
+    (520.0 - @grip.y) * (ease(0.1, 0.45, @progress()) - ease(0.6, 0.95, @progress()))
+  }
+
+  vec3(@grip.x, @grip.y + back, held_height - 35.0 + 0.3 * @peak_height() * thrust)
 }
 
 // The camera steps back as the sheet grows, looks up to follow a toss, and leans over the table to

@@ -4,6 +4,8 @@ import ../rules/game { Game }
 import ./camera { Camera, picture_height, picture_width }
 import ./cloth
 import ./dough
+import ./flour
+import ./hands
 import ./kitchen
 import ./painter { Painter }
 import ./pose { Pose }
@@ -19,6 +21,8 @@ pub fn draw(pen: CanvasRenderingContext2D, game: Game, pose: Pose) {
   painter = Painter { pen, camera: pose.camera() }
   kitchen.draw_kitchen(painter)
   cloth.draw_table(painter, game.recipe)
+  hands.draw_arms(painter, pose)
+  flour.draw_puff(painter, pose)
   places = game.dough.points.map(point => pose.place(point.in_mm()))
   dough.draw_dough(painter, game.dough, places, pose.table_corner)
 }
