@@ -33,7 +33,7 @@ main > header {
 }
 
 h1 { font-size: 2rem; font-style: italic; line-height: 1.1; color: var(--primary-text); }
-h2 { margin: 0; font-size: 1.35rem; }
+h2 { margin: 0; font: bold 1.4rem var(--font-heading); }
 
 .tools { display: flex; gap: 0.25rem; align-items: center; }
 
@@ -82,6 +82,24 @@ canvas { display: block; width: 100%; height: auto; }
 .slider input { width: 100%; height: 1.4rem; min-height: 0; margin: 0; }
 
 button.big { min-height: 2.75rem; font-size: 1.05rem; font-weight: 600; }
+
+.results { outline: none; }
+.results .row > button { flex: 1; }
+.verdict { display: flex; gap: 0.5rem; align-items: center; justify-content: space-between; font-size: 1.3rem; }
+
+.stars { display: inline-flex; color: #a8905c; }
+.stars span { display: flex; }
+.stars svg { width: 1em; height: 1em; }
+.stars .earned svg { fill: #f2b632; color: #a86f08; }
+
+.tally, .tally dd { margin: 0; }
+.tally { display: block; }
+.tally div { display: flex; align-items: baseline; justify-content: space-between; padding-block: 0.1rem; }
+.tally .total { margin-top: 0.25rem; border-top: 1px solid var(--crust); }
+.total dd { font: bold 1.9rem / 1.3 var(--font-heading); color: var(--primary-text); }
+
+.reading { margin: 0; font: italic 1.02rem / 1.3 var(--font-heading); }
+.reading del { color: #857458; text-decoration-color: var(--primary); }
 
 @media (max-width: 52rem) and (orientation: portrait), (max-width: 40rem) {
   main { grid-template-columns: minmax(0, 1fr); align-content: start; padding: 0.6rem; }

@@ -1,13 +1,16 @@
 import icons { Icon }
 import ./controls { Controls }
 import ./play
+import ./results { Results }
 import ./stage { Stage }
 
 view Page() {
   <main class="light">
     <Header/>
     <div class="scene"><Stage/></div>
-    <div class="panel"><Controls/></div>
+    <div class="panel">
+      if play.current.phase is :scored(result) { <Results result={result}/> } else { <Controls/> }
+    </div>
   </main>
 }
 

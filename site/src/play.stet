@@ -11,6 +11,9 @@ pub var current = Game(:apple)
 pub var aim = first_aim
 var seconds_since_step = 0.0
 
+// The words are marked on the table one at a time, as if someone were reading them out.
+pub var words_marked = 0
+
 pub live is_flying = @current.phase is :flying(_)
 pub live is_aiming = @current.phase is :aiming
 pub live toss_number = @current.tosses_made + if @is_aiming { 1 } else { 0 }
@@ -19,6 +22,7 @@ pub live current_pose = Pose(@current, @aim, seconds_since_step: @seconds_since_
 pub fn start(recipe: Recipe) {
   @current = Game(recipe)
   @aim = first_aim
+  @words_marked = 0
 }
 
 pub fn set_aim(toss: Toss) { @aim = toss }
@@ -45,5 +49,14 @@ fn advance(seconds: F64) {
   while @seconds_since_step >= step_seconds {
     @seconds_since_step -= step_seconds
     @current.step()
+  }
+}
+
+task read_out {
+  run while @current.phase is :scored(_)
+
+  for _ in @current.recipe.words() {
+    await sleep(70ms)
+    @words_marked += 1
   }
 }

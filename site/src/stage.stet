@@ -1,11 +1,13 @@
 // The canvas.
 import browser
-import ./drawing/scene
+import ./drawing/scene { Scene }
 import ./play
 
 const most_pixels_across = 1800
 
 var pixels_across = 1000
+
+live shown = Scene { game: play.current, pose: play.current_pose, words_marked: play.words_marked }
 
 // The window is a little wider than the canvas, which is near enough to keep the picture sharp.
 task fit_to_window {
@@ -18,12 +20,12 @@ task fit_to_window {
 }
 
 task paint {
-  restart on play.current, play.current_pose, @pixels_across
+  restart on @shown, @pixels_across
 
   await next_draw()
   canvas = document.element("canvas#stage")
   pen = canvas.get_context("2d") else return
-  scene.draw(pen, play.current, play.current_pose)
+  scene.draw(pen, @shown)
 }
 
 pub view Stage() {

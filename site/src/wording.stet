@@ -1,4 +1,5 @@
 // Puts the game's numbers into words.
+import ./rules/score { Stars }
 import ./rules/toss { Bearing }
 
 pub table side(bearing: Bearing) -> Str {
@@ -10,4 +11,11 @@ pub table side(bearing: Bearing) -> Str {
   248..=292 => "left"
   293..=337 => "far left"
   else      => "far side"
+}
+
+pub table praise(stars: Stars) -> Str {
+  0 => "Dumplings, perhaps"
+  1 => "It will do for family"
+  2 => "Every word!"
+  3 => "Oma is speechless"
 }

@@ -9,6 +9,7 @@ import ./drape { rectangle }
 import ./easing { ease }
 import ./flour
 import ./painter { Painter }
+import ./pose { Pose }
 import ./raster { Color, Corner, Raster }
 
 // Dough that's under this many microns blushes, as a warning.
@@ -18,17 +19,18 @@ const shading_width = 320
 const shading_height = 240
 const toward_light = vec3(-0.5, -0.35, 0.79)
 
-pub fn draw_dough(painter: Painter, dough: Sheet, places: [Place], table_corner: Vector) {
+pub fn draw_dough(painter: Painter, dough: Sheet, pose: Pose) {
   pen = painter.pen
+  places = dough.points.map(point => pose.place(point.in_mm()))
   loops = trace_loops(dough.patches.filter(patch => not patch.is_torn), dough.points.size)
-  draw_shadow(painter, loops, places, table_corner)
+  draw_shadow(painter, loops, places, pose.table_corner)
 
   spots = places.map(place => painter.camera.project(place))
   edge = rounded_path(loops, spots)
   pen.save()
   pen.clip(edge, :evenodd)
   tint_what_is_behind(painter)
-  draw_raster(pen, shade(dough, places, spots))
+  draw_raster(pen, shade(dough, places, spots, 1.0 - pose.draping()))
   flour.draw_dusting(painter, dough, spots)
   pen.restore()
 
@@ -82,7 +84,8 @@ pub fn rounded_path(loops: [Loop], spots: [Vector]) -> Path2D {
 // These are totals over the patches that meet at a point.
 data Surface { patches: F64 = 0.0, thickness: F64 = 0.0, facing: Place = vec3(0.0, 0.0, 0.0) }
 
-fn shade(dough: Sheet, places: [Place], spots: [Vector]) -> Raster {
+// The warning fades from 1 to 0 as the dough lands, when there's nothing left to warn of.
+fn shade(dough: Sheet, places: [Place], spots: [Vector], warning: F64) -> Raster {
   var surfaces = List.filled(places.size, Surface {})
   for patch in dough.patches {
     facing = (places[patch.b] - places[patch.a]).cross(places[patch.c] - places[patch.a])
@@ -96,8 +99,11 @@ fn shade(dough: Sheet, places: [Place], spots: [Vector]) -> Raster {
   }
 
   scale = F64(shading_width) / picture_width
-  corners =
-    List.filled_by(spots.size, i => Corner { at: spots[i] * scale, color: surfaces[i].color() })
+  corners = List.filled_by(spots.size, i => Corner {
+    at: spots[i] * scale,
+    color: surfaces[i].color(warning),
+  })
+
   var raster = Raster(shading_width, shading_height)
   for patch in dough.patches {
     raster.fill_triangle(corners[patch.a], corners[patch.b], corners[patch.c])
@@ -106,10 +112,10 @@ fn shade(dough: Sheet, places: [Place], spots: [Vector]) -> Raster {
   raster
 }
 
-fn Surface.color(self) -> Color {
+fn Surface.color(self, warning: F64) -> Color {
   microns = @thickness / @patches
   cream = vec3(255.0, 243.0, 210.0).mix(vec3(240.0, 208.0, 146.0), ease(150.0, 1900.0, microns))
-  blush = 1.0 - ease(F64(tear_limit), F64(warning_limit), microns)
+  blush = warning * ease(F64(warning_limit), F64(tear_limit), microns)
 
   // The shadows are warm, since some light comes through.
   shadow = toward_light.z - @facing.normalize_or_zero().dot(toward_light)

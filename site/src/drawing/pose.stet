@@ -50,6 +50,10 @@ pub fn Pose.settled(self) -> F64 {
   ease(@toss.seconds_aloft(), @toss.seconds_aloft() + settling_seconds, @seconds)
 }
 
+pub fn Pose.draping(self) -> F64 {
+  if @is_last { @settled() } else { 0.0 }
+}
+
 // This is 0 at both ends of the flight, and 1 at the top.
 fn Pose.arc(self) -> F64 { 4.0 * @progress() * (1.0 - @progress()) }
 
@@ -75,7 +79,7 @@ pub fn Pose.place(self, flat: Vector) -> Place {
   knuckles = 26.0 * (1.0 - flutter) * (1.0 - ease(30.0, 150.0, (flat - @grip).length()))
   height = held_height + @peak_height() * @arc() + waves + billow + lean + knuckles
   aloft = vec3(spun.x, spun.y, height)
-  if @is_last { aloft.mix(draped(flat, @table_corner), @settled()) } else { aloft }
+  aloft.mix(draped(flat, @table_corner), @draping())
 }
 
 // The fists follow the dough up and draw back. They return to catch it, unless it's the last toss.

@@ -7,22 +7,33 @@ import ./dough
 import ./flour
 import ./hands
 import ./kitchen
+import ./marks
 import ./painter { Painter }
 import ./pose { Pose }
 
-pub fn draw(pen: CanvasRenderingContext2D, game: Game, pose: Pose) {
+pub data Scene { game: Game, pose: Pose, words_marked: Int }
+
+pub fn draw(pen: CanvasRenderingContext2D, scene: Scene) {
+  (game, pose) = (scene.game, scene.pose)
+  prepare(pen)
+  painter = Painter { pen, camera: pose.camera() }
+  kitchen.draw_kitchen(painter)
+  cloth.draw_table(painter, game.recipe)
+  hands.draw_arms(painter, pose)
+  flour.draw_puff(painter, pose)
+  dough.draw_dough(painter, game.dough, pose)
+  if game.phase is :scored(score) {
+    for i, word in game.recipe.words()[..scene.words_marked] {
+      marks.draw_verdict(painter, word, score.verdicts[i])
+    }
+  }
+}
+
+fn prepare(pen: CanvasRenderingContext2D) {
   scale = F64(pen.canvas.width) / picture_width
   pen.set_transform(scale, 0, 0, scale, 0, 0)
   pen.text_align = :center
   pen.text_baseline = :middle
   pen.line_join = :round
   pen.line_cap = :round
-
-  painter = Painter { pen, camera: pose.camera() }
-  kitchen.draw_kitchen(painter)
-  cloth.draw_table(painter, game.recipe)
-  hands.draw_arms(painter, pose)
-  flour.draw_puff(painter, pose)
-  places = game.dough.points.map(point => pose.place(point.in_mm()))
-  dough.draw_dough(painter, game.dough, places, pose.table_corner)
 }

@@ -33,3 +33,8 @@ pub fn perfect_tosses(recipe: Recipe) -> List<Toss> {
 
   choices.map(((lift, spin, reach, bearing)) => toss_of(lift, spin, reach, bearing))
 }
+
+// On the apple dough, the fourth of these tears one large hole, just right of the middle.
+pub fn tearing_tosses() -> List<Toss> {
+  List.filled(4, toss_of(40, 85, 0, 90)) + [toss_of(40, 25, 0, 90)]
+}

@@ -1,0 +1,42 @@
+import test_tabs { css, wait }
+import ./rules/plays { perfect_tosses, tearing_tosses, toss_of }
+import ./steps { make_tosses, open_game, shows_cloth }
+
+with test_tabs
+
+test "a perfect sheet scores every word and the whole table" {
+  tab = open_game()
+  make_tosses(tab, perfect_tosses(:apple))
+  expect tab.texts(css(".tally dt"))
+    == ["27 of 27 words read", "100% of the table covered", "Score"]
+  expect tab.texts(css(".tally dd")) == ["270", "100", "370"]
+  expect tab.name_of(css(".verdict .stars")) == "3 of 3 stars"
+  expect tab.count(css(".reading del")) == 0
+  for (x, y) in [(90.0, 125.0), (910.0, 125.0), (570.0, 365.0), (70.0, 640.0), (930.0, 640.0)] {
+    expect not shows_cloth(tab, x, y)
+  }
+}
+
+test "a hole shows the cloth, and costs the words that it touches" {
+  tab = open_game()
+  make_tosses(tab, tearing_tosses())
+  expect shows_cloth(tab, 610.0, 365.0) and not shows_cloth(tab, 250.0, 365.0)
+  lost = tab.texts(css(".reading del")).join(" ")
+  expect lost == "tart apples, cinnamon and buttered crumbs, walnuts. Lift the"
+  expect tab.texts(css(".tally dd")) == ["180", "89", "269"]
+  expect tab.count(css(".verdict .earned")) == 1
+}
+
+test "dough that was never stretched scores only what it covers, and can be tried again" {
+  tab = open_game()
+  make_tosses(tab, List.filled(5, toss_of(0, 0, 0, 90)))
+
+  // A disc of radius 27 cm covers a quarter of a table that's 120 by 76.
+  expect tab.texts(css(".tally dd")) == ["0", "25", "25"]
+
+  // One press too many doesn't wipe the score.
+  tab.press("enter")
+  expect tab.is_visible("Dumplings, perhaps")
+  tab.click("Try again")
+  expect tab.is_visible("Toss 1 of 5") and tab.is_focused("Toss")
+}
