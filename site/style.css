@@ -83,6 +83,12 @@ canvas { display: block; width: 100%; height: auto; }
 
 button.big { min-height: 2.75rem; font-size: 1.05rem; font-weight: 600; }
 
+.gauge svg { width: 100%; max-width: 24rem; font-size: 11.5px; fill: currentColor; }
+.gauge line { stroke: #6b5636; }
+.facts { display: grid; grid-template-columns: 6fr 6fr 3fr; gap: 0.3rem 0.5rem; margin: 0; line-height: 1.25; }
+.facts div { display: block; grid-column: auto; }
+.facts dd { margin: 0; font-weight: 600; font-variant-numeric: tabular-nums; white-space: nowrap; }
+
 .results { outline: none; }
 .results .row > button { flex: 1; }
 .verdict { display: flex; gap: 0.5rem; align-items: center; justify-content: space-between; font-size: 1.3rem; }

@@ -1,5 +1,6 @@
 import icons { Icon }
 import ./controls { Controls }
+import ./gauge { Gauge }
 import ./play
 import ./results { Results }
 import ./stage { Stage }
@@ -10,6 +11,7 @@ view Page() {
     <div class="scene"><Stage/></div>
     <div class="panel">
       if play.current.phase is :scored(result) { <Results result={result}/> } else { <Controls/> }
+      <Gauge/>
     </div>
   </main>
 }

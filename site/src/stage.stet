@@ -1,13 +1,19 @@
 // The canvas.
 import browser
 import ./drawing/scene { Scene }
+import ./gauge
 import ./play
 
 const most_pixels_across = 1800
 
 var pixels_across = 1000
 
-live shown = Scene { game: play.current, pose: play.current_pose, words_marked: play.words_marked }
+live shown = Scene {
+  game: play.current,
+  pose: play.current_pose,
+  words_marked: play.words_marked,
+  shows_map: gauge.shows_map,
+}
 
 // The window is a little wider than the canvas, which is near enough to keep the picture sharp.
 task fit_to_window {

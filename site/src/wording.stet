@@ -1,4 +1,5 @@
 // Puts the game's numbers into words.
+import ./rules/geometry { Vector }
 import ./rules/score { Stars }
 import ./rules/toss { Bearing }
 
@@ -18,4 +19,13 @@ pub table praise(stars: Stars) -> Str {
   1 => "It will do for family"
   2 => "Every word!"
   3 => "Oma is speechless"
+}
+
+// This rounds down, so that a figure is always on the same side of a limit as the dough is.
+pub fn millimeters(microns: Int) -> Text { "{microns / 1000}.{(microns % 1000 / 10).zero_pad(2)}" }
+
+expect millimeters(299) == "0.29" and millimeters(1050) == "1.05"
+
+pub fn centimeters(size_mm: Vector) -> Text {
+  "{(size_mm.x / 10.0).to_fixed(0)} × {(size_mm.y / 10.0).to_fixed(0)} cm"
 }

@@ -4,6 +4,7 @@ import vectors { vec3, vec4 }
 import ../rules/geometry { Vector }
 import ../rules/outline { Loop, trace_loops }
 import ../rules/sheet { Sheet, reading_limit, tear_limit }
+import ../rules/survey { warning_limit }
 import ./camera { Place, picture_height, picture_width }
 import ./drape { rectangle }
 import ./easing { ease }
@@ -11,9 +12,6 @@ import ./flour
 import ./painter { Painter }
 import ./pose { Pose }
 import ./raster { Color, Corner, Raster }
-
-// Dough that's under this many microns blushes, as a warning.
-pub const warning_limit = 135
 
 const shading_width = 320
 const shading_height = 240

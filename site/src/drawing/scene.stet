@@ -10,8 +10,9 @@ import ./kitchen
 import ./marks
 import ./painter { Painter }
 import ./pose { Pose }
+import ./thickness_map
 
-pub data Scene { game: Game, pose: Pose, words_marked: Int }
+pub data Scene { game: Game, pose: Pose, words_marked: Int, shows_map: Bool }
 
 pub fn draw(pen: CanvasRenderingContext2D, scene: Scene) {
   (game, pose) = (scene.game, scene.pose)
@@ -21,7 +22,12 @@ pub fn draw(pen: CanvasRenderingContext2D, scene: Scene) {
   cloth.draw_table(painter, game.recipe)
   hands.draw_arms(painter, pose)
   flour.draw_puff(painter, pose)
-  dough.draw_dough(painter, game.dough, pose)
+  if scene.shows_map {
+    thickness_map.draw_map(painter, game.dough, pose)
+  } else {
+    dough.draw_dough(painter, game.dough, pose)
+  }
+
   if game.phase is :scored(score) {
     for i, word in game.recipe.words()[..scene.words_marked] {
       marks.draw_verdict(painter, word, score.verdicts[i])

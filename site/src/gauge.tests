@@ -1,0 +1,45 @@
+import test_tabs { BrowserTab, css }
+import ./rules/plays { perfect_tosses, tearing_tosses, toss_of }
+import ./steps { color_at, make_tosses, open_game }
+
+with test_tabs
+
+fn facts(tab: BrowserTab) -> List<Text> { tab.texts(css(".facts dd")) }
+
+// Returns whether each bar is left of the line for the reading limit.
+fn readable_bars(tab: BrowserTab) -> List<Bool> {
+  limit = tab.bounding_boxes(css(".limit"))[1].x
+  tab.bounding_boxes(css(".bar")).map(bar => bar.x < limit)
+}
+
+test "the gauge posts the limits, and follows the dough from thick to thin" {
+  tab = open_game()
+  expect tab.texts(css(".limit text")) == ["Tears", "under 0.10 mm", "Readable", "under 0.30 mm"]
+  expect facts(tab) == ["0.95–1.44 mm", "54 × 54 cm", "330 g", "0", "120 × 76 cm"]
+  expect readable_bars(tab) == List.filled(5, false)
+  make_tosses(tab, perfect_tosses(:apple))
+  expect facts(tab) == ["0.13–0.22 mm", "149 × 128 cm", "330 g", "0", "120 × 76 cm"]
+  expect readable_bars(tab) == List.filled(6, true)
+}
+
+test "tears are counted, stay through the next toss, and take no dough away" {
+  tab = open_game()
+  make_tosses(tab, tearing_tosses()[..4])
+  torn = plays.played(:apple, tearing_tosses()[..4]).dough.torn_count()
+  expect torn > 0 and facts(tab)[2..4] == ["330 g", "{torn}"]
+  make_tosses(tab, [toss_of(0, 0, 0, 90)])
+  expect facts(tab)[2..4] == ["330 g", "{torn}"]
+}
+
+test "the map shows thick dough brown, and readable dough green" {
+  tab = open_game()
+  tab.click("Color the dough by thickness")
+  thick = color_at(tab, 500.0, 375.0)
+  expect thick.r > thick.g > thick.b
+  make_tosses(tab, perfect_tosses(:apple))
+  thin = color_at(tab, 500.0, 370.0)
+  expect thin.g > thin.r + 30
+  tab.click("Color the dough by thickness")
+  plain = color_at(tab, 500.0, 370.0)
+  expect plain.r > plain.g
+}
