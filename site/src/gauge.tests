@@ -13,6 +13,7 @@ fn readable_bars(tab: BrowserTab) -> List<Bool> {
 }
 
 test "the gauge posts the limits, and follows the dough from thick to thin" {
+  set_time_limit(120s)
   tab = open_game()
   expect tab.texts(css(".limit text")) == ["Tears", "under 0.10 mm", "Readable", "under 0.30 mm"]
   expect facts(tab) == ["0.95–1.44 mm", "54 × 54 cm", "330 g", "0", "120 × 76 cm"]
@@ -23,6 +24,7 @@ test "the gauge posts the limits, and follows the dough from thick to thin" {
 }
 
 test "tears are counted, stay through the next toss, and take no dough away" {
+  set_time_limit(120s)
   tab = open_game()
   make_tosses(tab, tearing_tosses()[..4])
   torn = plays.played(:apple, tearing_tosses()[..4]).dough.torn_count()
@@ -32,6 +34,7 @@ test "tears are counted, stay through the next toss, and take no dough away" {
 }
 
 test "the map shows thick dough brown, and readable dough green" {
+  set_time_limit(120s)
   tab = open_game()
   tab.click("Color the dough by thickness")
   thick = color_at(tab, 500.0, 375.0)

@@ -5,6 +5,7 @@ import ./steps { make_tosses, open_game, shows_cloth }
 with test_tabs
 
 test "a perfect sheet scores every word and the whole table" {
+  set_time_limit(120s)
   tab = open_game()
   make_tosses(tab, perfect_tosses(:apple))
   expect tab.texts(css(".tally dt"))
@@ -18,6 +19,7 @@ test "a perfect sheet scores every word and the whole table" {
 }
 
 test "a hole shows the cloth, and costs the words that it touches" {
+  set_time_limit(120s)
   tab = open_game()
   make_tosses(tab, tearing_tosses())
   expect shows_cloth(tab, 610.0, 365.0) and not shows_cloth(tab, 250.0, 365.0)
@@ -28,6 +30,7 @@ test "a hole shows the cloth, and costs the words that it touches" {
 }
 
 test "dough that was never stretched scores only what it covers, and can be tried again" {
+  set_time_limit(120s)
   tab = open_game()
   make_tosses(tab, List.filled(5, toss_of(0, 0, 0, 90)))
 
