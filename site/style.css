@@ -46,7 +46,9 @@ h2 { margin: 0; font: bold 1.4rem var(--font-heading); }
   box-shadow: 0 6px 24px rgb(70 40 10 / 0.25);
 }
 
-canvas { display: block; width: 100%; height: auto; }
+canvas { display: block; width: 100%; height: auto; user-select: none; }
+canvas.aiming { cursor: grab; touch-action: none; }
+canvas.aiming:active { cursor: grabbing; }
 
 .panel { display: flex; flex-direction: column; gap: 0.75rem; }
 

@@ -6,7 +6,7 @@ import ./results { Results }
 import ./stage { Stage }
 
 view Page() {
-  <main class="light">
+  <main class="light" on.keydown.escape={play.cancel_drag()}>
     <Header/>
     <div class="scene"><Stage/></div>
     <div class="panel">

@@ -1,14 +1,17 @@
 // The game that's being played, and the toss that's being aimed.
-import ./drawing/pose { Pose }
+import ./drawing/pose { Pose, held_height }
 import ./rules/flight { step_seconds }
 import ./rules/game { Game }
+import ./rules/geometry { Vector }
 import ./rules/recipe { Recipe }
-import ./rules/toss { Grip, Toss }
+import ./rules/swipe { Swipe }
+import ./rules/toss { Grip, Toss, is_within_reach }
 
 const first_aim = Toss { lift: 40, spin: 45 }
 
 pub var current = Game(:apple)
 pub var aim = first_aim
+pub var drag: Swipe? = none
 var seconds_since_step = 0.0
 
 // The words are marked on the table one at a time, as if someone were reading them out.
@@ -22,6 +25,7 @@ pub live current_pose = Pose(@current, @aim, seconds_since_step: @seconds_since_
 pub fn start(recipe: Recipe) {
   @current = Game(recipe)
   @aim = first_aim
+  @drag = none
   @words_marked = 0
 }
 
@@ -29,7 +33,35 @@ pub fn set_aim(toss: Toss) { @aim = toss }
 
 pub fn set_grip(grip: Grip) { @aim.grip = grip }
 
-pub fn toss_dough() { _ = @current.toss(@aim) }
+pub fn toss_dough() {
+  @drag = none
+  _ = @current.toss(@aim)
+}
+
+pub fn begin_drag(pointer: Int, spot: Vector) {
+  if not @is_aiming or (@drag is some(other) and other.pointer != pointer) { return }
+  place = @current_pose.camera().unproject(spot, held_height)
+  if not is_within_reach(place, @current.dough) { return }
+  @aim.grip = Grip.nearest(place, @current.dough)
+  @drag = Swipe { pointer, from: spot, to: spot, aim: @aim }
+}
+
+pub fn move_drag(pointer: Int, spot: Vector) {
+  if edit @drag is some(held) and held.pointer == pointer {
+    held.to = spot
+    @aim = held.toss() else held.aim
+  }
+}
+
+pub fn finish_drag(pointer: Int) {
+  if @drag is some(held) and held.pointer == pointer {
+    if held.toss() is none { cancel_drag() } else { toss_dough() }
+  }
+}
+
+pub fn cancel_drag() {
+  if @drag.take() is some(held) { @aim = held.aim }
+}
 
 task fly {
   run while @is_flying

@@ -1,8 +1,11 @@
 // The canvas.
 import browser
+import vectors { vec2 }
+import ./drawing/camera { picture_width }
 import ./drawing/scene { Scene }
 import ./gauge
 import ./play
+import ./rules/geometry { Vector }
 
 const most_pixels_across = 1800
 
@@ -11,6 +14,7 @@ var pixels_across = 1000
 live shown = Scene {
   game: play.current,
   pose: play.current_pose,
+  drag: play.drag,
   words_marked: play.words_marked,
   shows_map: gauge.shows_map,
 }
@@ -34,6 +38,8 @@ task paint {
   scene.draw(pen, @shown)
 }
 
+fn spot_of(event: PointerEvent) -> Vector { vec2(event.x, event.y) * (picture_width / event.width) }
+
 pub view Stage() {
   <canvas
     id="stage"
@@ -41,5 +47,10 @@ pub view Stage() {
     height={@pixels_across * 3 / 4}
     role="img"
     aria-label="A table whose cloth has the recipe for {play.current.recipe.title}"
+    class.aiming={play.is_aiming}
+    on.pointerdown={if event.button == 0 { play.begin_drag(event.id, spot_of(event)) }}
+    on.pointermove={play.move_drag(event.id, spot_of(event))}
+    on.pointerup={play.finish_drag(event.id)}
+    on.pointercancel={play.cancel_drag()}
   ></canvas>
 }

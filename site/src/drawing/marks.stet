@@ -1,11 +1,59 @@
 // What's drawn over the dough to explain it.
 import browser
-import vectors { vec3 }
+import math { pi, tau }
+import vectors { vec2, vec3 }
 import ../rules/geometry { Vector }
 import ../rules/reading { Verdict }
 import ../rules/recipe { Word }
+import ../rules/swipe { Swipe }
+import ../rules/toss { share }
+import ./camera { picture_height, picture_width }
 import ./cloth
 import ./painter { Painter }
+import ./pose { Pose, held_height }
+
+const red = "#a8321f"
+
+// An arrow winds further round the grip as the spin rises.
+pub fn draw_grip(painter: Painter, pose: Pose) {
+  (pen, radius) = (painter.pen, 52.0)
+  sweep = 0.88 * tau * share(pose.toss.spin)
+  painter.lying_at(vec3(pose.grip.x, pose.grip.y, held_height), () => {
+    painter.oval("#fffaf0", 0, 0, 25, 25)
+    painter.oval(red, 0, 0, 18, 18)
+    if sweep == 0.0 { return }
+    pen.stroke_style = red
+    pen.line_width = 7
+    pen.begin_path()
+    pen.arc(0, 0, radius, -pi / 2.0, sweep - pi / 2.0)
+    pen.rotate(sweep)
+    pen.move_to(-17, -radius - 11.0)
+    pen.line_to(0, -radius)
+    pen.line_to(-12, -radius + 16.0)
+    pen.stroke()
+  })
+}
+
+pub fn draw_drag(painter: Painter, drag: Swipe) {
+  caption_spot = vec2(picture_width / 2.0, picture_height - 40.0)
+  toss = drag.toss() else {
+    draw_tag(painter, "Drag up for lift, and sideways for spin", caption_spot, "#2c1a12", size: 26)
+    return
+  }
+
+  pen = painter.pen
+  pen.begin_path()
+  pen.move_to(drag.from.x, drag.from.y)
+  pen.quadratic_curve_to(drag.from.x, drag.to.y, drag.to.x, drag.to.y)
+  for (color, width) in [("#fffaf0", 8.0), (red, 4.0)] {
+    pen.stroke_style = color
+    pen.line_width = width
+    pen.stroke()
+  }
+
+  caption = "Lift {toss.lift}%, spin {toss.spin}%. Let go to toss."
+  draw_tag(painter, caption, caption_spot, red, size: 26)
+}
 
 // A word that scores is inked in, and any other is tagged with the reason.
 pub fn draw_verdict(painter: Painter, word: Word, verdict: Verdict) {
@@ -13,7 +61,7 @@ pub fn draw_verdict(painter: Painter, word: Word, verdict: Verdict) {
   spot = painter.camera.project(vec3(middle.x, middle.y + 34.0, 0.0))
   match verdict {
     :legible => cloth.draw_word(painter, word, "rgb(62 30 8 / 0.62)")
-    :torn => draw_tag(painter, "hole", spot, "#a8321f")
+    :torn => draw_tag(painter, "hole", spot, red)
     :bare => draw_tag(painter, "bare", spot, "#27578a")
     :thick => draw_tag(painter, "thick", spot, "#8a6425")
   }

@@ -1,6 +1,7 @@
 // Draws one whole picture, from the back to the front.
 import browser
 import ../rules/game { Game }
+import ../rules/swipe { Swipe }
 import ./camera { Camera, picture_height, picture_width }
 import ./cloth
 import ./dough
@@ -12,7 +13,7 @@ import ./painter { Painter }
 import ./pose { Pose }
 import ./thickness_map
 
-pub data Scene { game: Game, pose: Pose, words_marked: Int, shows_map: Bool }
+pub data Scene { game: Game, pose: Pose, drag: Swipe?, words_marked: Int, shows_map: Bool }
 
 pub fn draw(pen: CanvasRenderingContext2D, scene: Scene) {
   (game, pose) = (scene.game, scene.pose)
@@ -28,6 +29,8 @@ pub fn draw(pen: CanvasRenderingContext2D, scene: Scene) {
     dough.draw_dough(painter, game.dough, pose)
   }
 
+  if game.phase is :aiming { marks.draw_grip(painter, pose) }
+  if scene.drag is some(drag) { marks.draw_drag(painter, drag) }
   if game.phase is :scored(score) {
     for i, word in game.recipe.words()[..scene.words_marked] {
       marks.draw_verdict(painter, word, score.verdicts[i])

@@ -39,6 +39,11 @@ pub fn Grip.nearest(place: Vector, dough: Sheet) -> Grip {
   }
 }
 
+// This allows a little for a finger that just misses.
+pub fn is_within_reach(place: Vector, dough: Sheet) -> Bool {
+  dough.points.any(point => (point.in_mm() - place).length() < 90.0)
+}
+
 // The rim is where the line from the middle last crosses the outer edge of a patch.
 fn full_reach(dough: Sheet, direction: Vector) -> F64 {
   var rim = 0.0
