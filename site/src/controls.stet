@@ -37,7 +37,7 @@ pub view Controls() {
     >
       if play.is_flying {
         "In the air…"
-      } else if play.toss_number == tosses_per_game {
+      } else if play.current.is_last_toss_next() {
         "Toss onto the table"
       } else {
         "Toss"

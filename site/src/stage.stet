@@ -3,6 +3,7 @@ import browser
 import vectors { vec2 }
 import ./drawing/camera { picture_width }
 import ./drawing/scene { Scene }
+import ./forecast
 import ./gauge
 import ./play
 import ./rules/geometry { Vector }
@@ -14,6 +15,7 @@ var pixels_across = 1000
 live shown = Scene {
   game: play.current,
   pose: play.current_pose,
+  forecast: forecast.rim,
   drag: play.drag,
   words_marked: play.words_marked,
   shows_map: gauge.shows_map,

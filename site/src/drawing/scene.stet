@@ -1,6 +1,7 @@
 // Draws one whole picture, from the back to the front.
 import browser
 import ../rules/game { Game }
+import ../rules/geometry { Vector }
 import ../rules/swipe { Swipe }
 import ./camera { Camera, picture_height, picture_width }
 import ./cloth
@@ -13,7 +14,14 @@ import ./painter { Painter }
 import ./pose { Pose }
 import ./thickness_map
 
-pub data Scene { game: Game, pose: Pose, drag: Swipe?, words_marked: Int, shows_map: Bool }
+pub data Scene {
+  game: Game,
+  pose: Pose,
+  forecast: List<Vector>,
+  drag: Swipe?,
+  words_marked: Int,
+  shows_map: Bool,
+}
 
 pub fn draw(pen: CanvasRenderingContext2D, scene: Scene) {
   (game, pose) = (scene.game, scene.pose)
@@ -29,7 +37,11 @@ pub fn draw(pen: CanvasRenderingContext2D, scene: Scene) {
     dough.draw_dough(painter, game.dough, pose)
   }
 
-  if game.phase is :aiming { marks.draw_grip(painter, pose) }
+  if game.phase is :aiming {
+    marks.draw_forecast(painter, scene.forecast, game.is_last_toss_next())
+    marks.draw_grip(painter, pose)
+  }
+
   if scene.drag is some(drag) { marks.draw_drag(painter, drag) }
   if game.phase is :scored(score) {
     for i, word in game.recipe.words()[..scene.words_marked] {

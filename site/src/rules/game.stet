@@ -67,3 +67,5 @@ fn Game.phase_on_landing(self) -> Phase {
 }
 
 pub fn Game.is_out_of_tosses(self) -> Bool { @tosses_made == tosses_per_game }
+
+pub fn Game.is_last_toss_next(self) -> Bool { @tosses_made == tosses_per_game - 1 }

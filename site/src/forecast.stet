@@ -1,0 +1,34 @@
+// Tries the toss that's being aimed on a copy of the dough, to show where the rim will end up. It
+// doesn't give the tears away, since judging those is the game.
+import ./play
+import ./rules/flight { Flight }
+import ./rules/geometry { Vector }
+import ./rules/outline { trace_loops }
+import ./rules/toss { Toss }
+
+// The work is spread over a few frames, so that the sliders stay quick.
+const steps_per_frame = 24
+
+pub var rim: List<Vector> = []
+
+task follow_aim {
+  restart on play.is_aiming, play.toss_number, play.current.recipe
+
+  @rim = []
+  while play.is_aiming {
+    tried = play.aim
+    @rim = await rim_after(tried)
+    await until play.aim != tried
+  }
+}
+
+fn rim_after(toss: Toss) -> List<Vector> {
+  var dough = copy play.current.dough
+  var trial = Flight(dough, toss)
+  while not trial.is_over() {
+    if trial.steps % steps_per_frame == 0 { _ = await Window.next_frame() }
+    dough.stretch(trial.step(dough))
+  }
+
+  trace_loops(dough.patches, dough.points.size)[0].map(i => dough.points[i].in_mm())
+}

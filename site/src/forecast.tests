@@ -1,0 +1,33 @@
+import test_tabs { BrowserTab, css, wait }
+import ./rules/plays { toss_of }
+import ./steps { open_game, pixel, set_sliders, shows_cloth }
+
+with test_tabs
+
+// Returns where the forecast's red line is, in a strip to the right of the dough.
+fn line_x(tab: BrowserTab) -> F64? {
+  (scale, _) = pixel(tab, 1.0, 1.0)
+  for y in [372.0, 379.0] {
+    for x in 640..790 by 2 {
+      color = tab.color_at(css("canvas"), F64(x) * scale, y * scale)
+      if color.r > color.g + 70 { return F64(x) }
+    }
+  }
+
+  none
+}
+
+test "the dashed line follows the aim, and the rim lands on it" {
+  set_time_limit(120s)
+  tab = open_game()
+  wait(3s)
+  gentle = line_x(tab) else panic("there's no line")
+  set_sliders(tab, toss_of(70, 80, 40, 90))
+  wait(6s)
+  hard = line_x(tab) else panic("there's no line")
+  expect hard > gentle + 30.0
+
+  tab.click("Toss")
+  wait(4s)
+  expect not shows_cloth(tab, hard - 6.0, 375.0) and shows_cloth(tab, hard + 12.0, 375.0)
+}
