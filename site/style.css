@@ -50,6 +50,22 @@ canvas { display: block; width: 100%; height: auto; user-select: none; }
 canvas.aiming { cursor: grab; touch-action: none; }
 canvas.aiming:active { cursor: grabbing; }
 
+.advice {
+  display: flex;
+  flex: 1;
+  gap: 0.8rem;
+  align-items: center;
+  max-width: none;
+  min-height: 3.6rem;
+  margin: 0;
+  padding: 0.4rem 1rem;
+  font-size: 0.98rem;
+  line-height: 1.3;
+  color: var(--paper);
+}
+
+.advice b { font: italic bold 1.25rem var(--font-heading); color: #f2c469; }
+
 .panel { display: flex; flex-direction: column; gap: 0.75rem; }
 
 .panel > section {
@@ -112,6 +128,7 @@ button.big { min-height: 2.75rem; font-size: 1.05rem; font-weight: 600; }
 @media (max-width: 52rem) and (orientation: portrait), (max-width: 40rem) {
   main { grid-template-columns: minmax(0, 1fr); align-content: start; padding: 0.6rem; }
   h1 { font-size: 1.6rem; }
+  .advice { min-height: 4.3rem; font-size: 0.85rem; }
   .tools { flex: 1; justify-content: end; }
 
   /* This keeps the picture and the Toss button on one screen. */

@@ -1,4 +1,5 @@
 import icons { Icon }
+import ./advice { advice_on }
 import ./controls { Controls }
 import ./gauge { Gauge }
 import ./play
@@ -8,7 +9,12 @@ import ./stage { Stage }
 view Page() {
   <main class="light" on.keydown.escape={play.cancel_drag()}>
     <Header/>
-    <div class="scene"><Stage/></div>
+    <div class="scene">
+      <Stage/>
+      <p class="advice">
+        <b>"Oma"</b><span role="status">{advice_on(play.current, play.has_just_torn)}</span>
+      </p>
+    </div>
     <div class="panel">
       if play.current.phase is :scored(result) { <Results result={result}/> } else { <Controls/> }
       <Gauge/>

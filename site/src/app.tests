@@ -56,3 +56,12 @@ test "a phone shows the picture and the Toss button at once" {
   expect not tab.overflows_horizontally(css("html"))
   expect button.y + button.height - tab.bounding_box(css("canvas")).y < 700.0
 }
+
+test "Oma mentions a tear after the toss that made it, and not after the next" {
+  set_time_limit(120s)
+  tab = open_game()
+  make_tosses(tab, List.filled(2, toss_of(100, 100, 100, 90)))
+  expect tab.has_text(css(".advice"), "That tear is there for good.")
+  make_tosses(tab, [toss_of(0, 0, 0, 90)])
+  expect not tab.has_text(css(".advice"), "That tear is there for good.")
+}

@@ -13,12 +13,14 @@ pub var current = Game(:apple)
 pub var aim = first_aim
 pub var drag: Swipe? = none
 var seconds_since_step = 0.0
+var torn_before_toss = 0
 
 // The words are marked on the table one at a time, as if someone were reading them out.
 pub var words_marked = 0
 
 pub live is_flying = @current.phase is :flying(_)
 pub live is_aiming = @current.phase is :aiming
+pub live has_just_torn = @current.dough.torn_count() > @torn_before_toss
 pub live toss_number = @current.tosses_made + if @is_aiming { 1 } else { 0 }
 pub live current_pose = Pose(@current, @aim, seconds_since_step: @seconds_since_step)
 
@@ -35,7 +37,7 @@ pub fn set_grip(grip: Grip) { @aim.grip = grip }
 
 pub fn toss_dough() {
   @drag = none
-  _ = @current.toss(@aim)
+  if @current.toss(@aim) { @torn_before_toss = @current.dough.torn_count() }
 }
 
 pub fn begin_drag(pointer: Int, spot: Vector) {

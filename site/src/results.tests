@@ -27,6 +27,7 @@ test "a hole shows the cloth, and costs the words that it touches" {
   expect lost == "tart apples, cinnamon and buttered crumbs, walnuts. Lift the"
   expect tab.texts(css(".tally dd")) == ["180", "89", "269"]
   expect tab.count(css(".verdict .earned")) == 1
+  expect tab.is_visible("You lost 9 words to holes.")
 }
 
 test "dough that was never stretched scores only what it covers, and can be tried again" {

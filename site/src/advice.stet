@@ -1,0 +1,67 @@
+// What Oma says, as she watches over the player's shoulder.
+import ./rules/game { Game }
+import ./rules/geometry { Box, Vector }
+import ./rules/reading { Verdict }
+import ./rules/score { Score, percent_covered }
+import ./rules/sheet { Sheet, reading_limit }
+import ./rules/survey { Survey, warning_limit }
+import ./rules/toss { Grip }
+import ./wording
+
+pub fn advice_on(game: Game, has_just_torn: Bool) -> Text {
+  match game.phase {
+    :aiming if game.tosses_made == 0 => "Press on the dough to choose your grip. Drag up for lift and sideways for spin, and let go. The dashes show how far it will spread."
+    :aiming => {
+      tear = if has_just_torn { "That tear is there for good. " } else { "" }
+      last = if game.is_last_toss_next() { " This toss lands on the table." } else { "" }
+      "{tear}{next_move(game.dough, game.recipe.table_top())}{last}"
+    }
+    :flying(_) => if has_just_torn { "Ach! It's tearing!" } else { "Hopp!" }
+    :scored(result) => review(result)
+  }
+}
+
+fn next_move(dough: Sheet, table_top: Box) -> Text {
+  measured = Survey(dough)
+  (some(thinnest), some(thickest)) =
+    (measured.thinnest, measured.thickest) else return "There's nothing left but holes."
+
+  if thinnest.thickness < warning_limit {
+    return "Gently! It's close to tearing {place_name(thinnest.place, dough)}, where it's red."
+  }
+
+  if thickest.thickness >= reading_limit {
+    return "It's thickest {place_name(thickest.place, dough)}. Grip it there and spin."
+  }
+
+  covered = percent_covered(dough, table_top)
+  if covered == 100 {
+    return "It's thin enough, and it covers the table. Hardly touch it now."
+  }
+
+  "It's thin enough, and covers {covered}% of the table. Grip toward a bare corner and lift."
+}
+
+fn place_name(place: Vector, dough: Sheet) -> Text {
+  grip = Grip.nearest(place, dough)
+  if grip.reach < 35 { "in the middle" } else { "on the {wording.side(grip.bearing)}" }
+}
+
+fn review(result: Score) -> Text {
+  if result.stars() == 3 {
+    return "You could read a love letter through that. Fetch the butter!"
+  }
+
+  if result.stars() == 2 {
+    return "For a third star, cover the whole table without a single tear."
+  }
+
+  reasons = [(Verdict.thick, "thick dough"), (Verdict.torn, "holes"), (Verdict.bare, "bare cloth")]
+  var losses = List<Text>()
+  for (verdict, reason) in reasons {
+    lost = result.verdicts.count(other => other == verdict)
+    if lost > 0 { losses.push("{lost.with_noun("word", "words")} to {reason}") }
+  }
+
+  "You lost {losses.join(", and ")}."
+}

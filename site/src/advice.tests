@@ -1,0 +1,35 @@
+import vectors { vec2 }
+import ./rules/plays { perfect_tosses, played, tearing_tosses, toss_of }
+import ./rules/recipe { Recipe }
+import ./rules/rolling { Ball, roll_out }
+
+test "she points to the thickest part" {
+  disc = roll_out(Ball { grams: 300 })
+  patches = disc.patches.map(patch => {
+    is_lump = (patch.shape(disc.points).middle() - vec2(-130.0, -130.0)).length() < 30.0
+    sheet.Patch { ..patch, volume: if is_lump { 2 * patch.volume } else { patch.volume } }
+  })
+
+  said = next_move(Sheet(disc.points, patches), Recipe.apple.table_top())
+  expect said == "It's thickest on the far left. Grip it there and spin."
+}
+
+test "she warns of dough that's about to tear, and of the last toss" {
+  said = advice_on(played(:apple, tearing_tosses()[..4]), true)
+  expect said.starts_with("That tear is there for good. Gently!")
+  expect said.ends_with("This toss lands on the table.")
+}
+
+test "once it's thin enough, she turns to the corners" {
+  expect advice_on(played(:apple, perfect_tosses(:apple)[..4]), false).contains("a bare corner")
+}
+
+test "she counts the lost words by their reasons" {
+  result = Score {
+    verdicts: [:thick, :legible, :bare, :thick],
+    percent_covered: 70,
+    is_whole: true,
+  }
+
+  expect review(result) == "You lost 2 words to thick dough, and 1 word to bare cloth."
+}
