@@ -101,7 +101,9 @@ canvas.aiming:active { cursor: grabbing; }
 
 button.big { min-height: 2.75rem; font-size: 1.05rem; font-weight: 600; }
 
-.gauge svg { width: 100%; max-width: 24rem; font-size: 11.5px; fill: currentColor; }
+.gauge svg { width: 100%; max-width: 24rem; font: 12px Arial, sans-serif; fill: currentColor; }
+.gauge .tears { fill: #f8ddd4; }
+.gauge .readable { fill: #e7f2dc; }
 .gauge line { stroke: #6b5636; }
 .facts { display: grid; grid-template-columns: 6fr 6fr 3fr; gap: 0.3rem 0.5rem; margin: 0; line-height: 1.25; }
 .facts div { display: block; grid-column: auto; }

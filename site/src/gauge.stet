@@ -32,17 +32,22 @@ fn thickness_range(measured: Survey) -> Text {
 }
 
 const bar_width = 11
-const baseline = 62
+const readable_width = band_of(reading_limit) * bar_width
+const baseline = 70
 
 view Histogram(measured: Survey) {
   largest = max(measured.areas.max() else 0, 1)
 
-  <svg viewBox="-1 0 299 64" role="group" aria-label="How much of the sheet has each thickness">
-    <rect width={band_of(reading_limit) * bar_width} height={baseline} fill="#e7f2dc"/>
+  <svg viewBox="-92 0 335 72" role="group" aria-label="How much of the sheet has each thickness">
+    <rect class="tears" x="-92" width="92" height={baseline}/>
+    <rect class="readable" width={readable_width} height={baseline}/>
+    <Limit x={-88} name="Tears" microns={tear_limit}/>
+    <Limit x={4} name="Readable" microns={reading_limit}/>
+    <text x={readable_width + 6} y="15" font-weight="bold">"Too thick"</text>
     for band, area in measured.areas key band {
       if area == 0 { continue }
       shade = shade_of(band, measured)
-      height = 2 + 30 * area / largest
+      height = 2 + 33 * area / largest
       <rect
         class="bar"
         x={band * bar_width + 1}
@@ -52,18 +57,13 @@ view Histogram(measured: Survey) {
         fill="hsl({shade.hue} 58% {shade.lightness}%)"
       />
     }
-    <line x2="297" y1={baseline} y2={baseline}/>
-    <Limit name="Tears" microns={tear_limit}/>
-    <Limit name="Readable" microns={reading_limit}/>
+    <line x1="-92" x2="243" y1={baseline} y2={baseline}/>
   </svg>
 }
 
-view Limit(name: Str, microns: Int) {
-  x = band_of(microns) * bar_width
-
+view Limit(x: Int, name: Str, microns: Int) {
   <g class="limit">
-    <line x1={x} x2={x} y2={baseline}/>
-    <text x={x + 5} y="12" font-weight="bold">{name}</text>
-    <text x={x + 5} y="25">"under {millimeters(microns)} mm"</text>
+    <text x={x} y="15" font-weight="bold">{name}</text>
+    <text x={x} y="29">"under {millimeters(microns)} mm"</text>
   </g>
 }

@@ -6,10 +6,10 @@ with test_tabs
 
 fn facts(tab: BrowserTab) -> List<Text> { tab.texts(css(".facts dd")) }
 
-// Returns whether each bar is left of the line for the reading limit.
+// Returns whether each bar is in the readable zone.
 fn readable_bars(tab: BrowserTab) -> List<Bool> {
-  limit = tab.bounding_boxes(css(".limit"))[1].x
-  tab.bounding_boxes(css(".bar")).map(bar => bar.x < limit)
+  zone = tab.bounding_box(css(".readable"))
+  tab.bounding_boxes(css(".bar")).map(bar => bar.overlaps(zone))
 }
 
 test "the gauge posts the limits, and follows the dough from thick to thin" {
