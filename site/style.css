@@ -37,6 +37,9 @@ h2 { margin: 0; font: bold 1.4rem var(--font-heading); }
 
 .tools { display: flex; gap: 0.25rem; align-items: center; }
 
+.recipes { margin-right: auto; }
+.recipes button { flex-direction: column; gap: 0.1rem; height: auto; padding: 0.3rem 0.8rem; }
+
 .scene {
   display: flex;
   flex-direction: column;
@@ -131,7 +134,7 @@ button.big { min-height: 2.75rem; font-size: 1.05rem; font-weight: 600; }
   main { grid-template-columns: minmax(0, 1fr); align-content: start; padding: 0.6rem; }
   h1 { font-size: 1.6rem; }
   .advice { min-height: 4.3rem; font-size: 0.85rem; }
-  .tools { flex: 1; justify-content: end; }
+  .tools { flex: 1; }
 
   /* This keeps the picture and the Toss button on one screen. */
   .panel > .controls { display: grid; grid-template-columns: 1fr 1fr; column-gap: 1rem; }

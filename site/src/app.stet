@@ -1,7 +1,9 @@
-import icons { Icon }
+import widgets/dialog
+import widgets/tooltips
 import ./advice { advice_on }
 import ./controls { Controls }
 import ./gauge { Gauge }
+import ./header { Header }
 import ./play
 import ./results { Results }
 import ./stage { Stage }
@@ -16,22 +18,14 @@ view Page() {
       </p>
     </div>
     <div class="panel">
-      if play.current.phase is :scored(result) { <Results result={result}/> } else { <Controls/> }
+      if play.current.phase is :scored(result) {
+        <Results recipe={play.current.recipe} result={result}/>
+      } else {
+        <Controls/>
+      }
       <Gauge/>
     </div>
+    <dialog.ConfirmDialog/>
+    <tooltips.Tooltips/>
   </main>
-}
-
-view Header() {
-  <header>
-    <hgroup>
-      <h1>"Toss the Strudel Dough"</h1>
-      <p>"Five tosses to cover the table, thin enough to read through."</p>
-    </hgroup>
-    <div class="tools">
-      <button class="ghost icon" aria-label="Start over" on.click={play.start(play.current.recipe)}>
-        <Icon name={icons.rotate_ccw}/>
-      </button>
-    </div>
-  </header>
 }

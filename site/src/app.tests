@@ -45,6 +45,7 @@ test "starting over in mid-air gives fresh dough, which stays put" {
   tab.click("Toss")
   wait(1s)
   tab.click("Start over")
+  tab.click("Throw it away")
   wait(4s)
   expect tab.is_visible("Toss 1 of 5") and shows_cloth(tab, 670.0, 375.0)
 }

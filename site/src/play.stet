@@ -1,4 +1,5 @@
 // The game that's being played, and the toss that's being aimed.
+import ./bests
 import ./drawing/pose { Pose, held_height }
 import ./rules/flight { step_seconds }
 import ./rules/game { Game }
@@ -89,6 +90,7 @@ fn advance(seconds: F64) {
 task read_out {
   run while @current.phase is :scored(_)
 
+  if @current.phase is :scored(result) { bests.record(@current.recipe, result) }
   for _ in @current.recipe.words() {
     await sleep(70ms)
     @words_marked += 1

@@ -1,48 +1,56 @@
 // What the draped sheet scored, and why.
 import icons { Icon }
+import ./bests
 import ./play
+import ./rules/recipe { Recipe }
 import ./rules/score { Score, Stars, points_per_word }
 import ./wording
 
-pub view Results(result: Score) {
+fn play_again(recipe: Recipe) {
+  play.start(recipe)
+  Window.focus("toss")
+}
+
+pub view Results(recipe: Recipe, result: Score) {
+  is_perfect = result.stars() == 3
+
   // The focus doesn't go to a button, where one more press of a key would wipe the result.
   <section class="results" aria-label="Your score" tabindex="-1" autofocus>
     <div class="verdict">
       <h2>{wording.praise(result.stars())}</h2>
       <StarRow stars={result.stars()}/>
     </div>
-    <dl class="tally">
-      <div>
-        <dt>"{result.words_read()} of {result.verdicts.size} words read"</dt>
-        <dd>"{result.words_read() * points_per_word}"</dd>
-      </div>
-      <div>
-        <dt>"{result.percent_covered}% of the table covered"</dt><dd>"{result.percent_covered}"</dd>
-      </div>
-      <div class="total"><dt>"Score"</dt><dd>"{result.points()}"</dd></div>
-    </dl>
+    <Tally result={result}/>
+    <small>"Your best is {bests.best_for(recipe).points}, out of {result.most_points()}."</small>
     <p class="reading">
-      for i, word in play.current.recipe.words() key i {
-        if result.verdicts.get(i) == :legible {
-          <span>{word.text}</span>
-        } else {
-          <del>{word.text}</del>
-        }
+      for i, word in recipe.words() key i {
+        if result.verdicts.get(i) == :legible { {word.text} } else { <del>{word.text}</del> }
         " "
       }
     </p>
     <div class="row">
-      <button
-        class="primary big"
-        on.click={
-          play.start(play.current.recipe)
-          Window.focus("toss")
-        }
-      >
+      <button class="big" class.primary={not is_perfect} on.click={play_again(recipe)}>
         "Try again"
+      </button>
+      <button class="big" class.primary={is_perfect} on.click={play_again(recipe.next())}>
+        "Next recipe"
       </button>
     </div>
   </section>
+}
+
+view Tally(result: Score) {
+  <dl class="tally">
+    <div>
+      <dt>"{result.words_read()} of {result.verdicts.size} words read"</dt>
+      <dd>"{result.words_read() * points_per_word}"</dd>
+    </div>
+    <div>
+      <dt>"{result.percent_covered}% of the table covered"</dt>
+      <dd>"{result.percent_covered}"</dd>
+    </div>
+    <div class="total"><dt>"Score"</dt><dd>"{result.points()}"</dd></div>
+  </dl>
 }
 
 pub view StarRow(stars: Stars) {

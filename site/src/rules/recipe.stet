@@ -9,6 +9,8 @@ pub table Recipe | label: Str | title: Str        | width: Int | depth: Int {
   cherry         | "Cherry"   | "Weichselstrudel" | 1240       | 860
 }
 
+pub fn Recipe.next(self) -> Recipe { Recipe.all[(Int(self) + 1) % Recipe.all.size] }
+
 pub table ball_for(recipe: Recipe) -> Ball {
   :apple  => Ball { grams: 330, seed: 4, lumpiness: 0.12 }
   :cheese => Ball { grams: 320, seed: 11, lumpiness: 0.18 }

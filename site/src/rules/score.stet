@@ -25,6 +25,8 @@ pub fn Score.words_read(self) -> Int { @verdicts.count(verdict => verdict == :le
 
 pub fn Score.points(self) -> Int { @words_read() * points_per_word + @percent_covered }
 
+pub fn Score.most_points(self) -> Int { @verdicts.size * points_per_word + 100 }
+
 pub type Stars = Int where 0 <= it <= 3
 
 pub fn Score.stars(self) -> Stars {

@@ -1,0 +1,53 @@
+// The title, the choice of recipe, and the tools.
+import icons { Icon }
+import widgets/dialog
+import ./bests
+import ./play
+import ./results { StarRow }
+import ./rules/recipe { Recipe }
+
+action start_over(recipe: Recipe) {
+  skip if running
+
+  if play.current.tosses_made > 0 and play.current.phase is not :scored(_) {
+    is_sure =
+      await dialog.confirm("Throw this sheet away?", accept: "Throw it away", decline: "Keep it")
+    if not is_sure { return }
+  }
+
+  play.start(recipe)
+}
+
+pub view Header() {
+  <header>
+    <hgroup>
+      <h1>"Toss the Strudel Dough"</h1>
+      <p>"Five tosses to cover the table, thin enough to read through."</p>
+    </hgroup>
+    <div class="tools">
+      <div class="segmented recipes" role="group" aria-label="Recipe">
+        for choice in Recipe.all { <RecipeButton choice={choice}/> }
+      </div>
+      <Tool label="Start over" on.click={start_over(play.current.recipe)}>
+        <Icon name={icons.rotate_ccw}/>
+      </Tool>
+    </div>
+  </header>
+}
+
+view Tool(label: Str, children: view(), ...button) {
+  <button class="ghost icon" aria-label={label} data-tip={label} ...>children()</button>
+}
+
+view RecipeButton(choice: Recipe) {
+  is_chosen = choice == play.current.recipe
+
+  <button
+    id="recipe-{choice.name}"
+    aria-pressed={is_chosen}
+    on.click={if not is_chosen { start_over(choice) }}
+  >
+    {choice.label}
+    <StarRow stars={bests.best_for(choice).stars}/>
+  </button>
+}

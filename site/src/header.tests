@@ -1,0 +1,43 @@
+import test_tabs { BrowserTab, css }
+import ./rules/plays { perfect_tosses, toss_of }
+import ./steps { make_tosses, open_game }
+
+with test_tabs
+
+fn stars(tab: BrowserTab) -> List<Int> {
+  Recipe.all.map(choice => tab.count(css("#recipe-{choice.name} .earned")))
+}
+
+test "changing the recipe in the middle of a game asks first" {
+  set_time_limit(120s)
+  tab = open_game()
+  make_tosses(tab, [toss_of(0, 30, 0, 90)])
+  tab.click(css("#recipe-cherry"))
+  tab.click("Keep it")
+  expect tab.is_visible("Toss 2 of 5") and tab.is_visible("120 × 76 cm")
+  tab.click(css("#recipe-cherry"))
+  tab.click("Throw it away")
+  expect tab.is_visible("Toss 1 of 5") and tab.is_visible("124 × 86 cm") and tab.is_visible("360 g")
+}
+
+test "a recipe's best outlasts a reload and a worse game" {
+  set_time_limit(180s)
+  tab = open_game()
+  tab.click(css("#recipe-cheese"))
+  make_tosses(tab, perfect_tosses(:cheese))
+  tab.reload()
+  expect stars(tab) == [0, 3, 0]
+
+  tab.click(css("#recipe-cheese"))
+  make_tosses(tab, List.filled(5, toss_of(0, 0, 0, 90)))
+  expect stars(tab) == [0, 3, 0] and tab.is_visible("Your best is 380, out of 380.")
+  tab.click("Next recipe")
+  expect tab.attribute(css("#recipe-cherry"), "aria-pressed") == "true"
+}
+
+test "a damaged save is ignored" {
+  tab = open_game()
+  tab.store(:local, "bests", `{"by_recipe": {"apple": {"stars": 9}}}`)
+  tab.reload()
+  expect stars(tab) == [0, 0, 0]
+}
