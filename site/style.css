@@ -130,6 +130,11 @@ button.big { min-height: 2.75rem; font-size: 1.05rem; font-weight: 600; }
 .reading { margin: 0; font: italic 1.02rem / 1.3 var(--font-heading); }
 .reading del { color: #857458; text-decoration-color: var(--primary); }
 
+.help { width: min(34rem, 100vw - 2rem); background: var(--paper); }
+.help h2 { outline: none; }
+.help :is(p, ul) { margin-block: 0.6rem; }
+.help button { width: 100%; }
+
 @media (max-width: 52rem) and (orientation: portrait), (max-width: 40rem) {
   main { grid-template-columns: minmax(0, 1fr); align-content: start; padding: 0.6rem; }
   h1 { font-size: 1.6rem; }

@@ -2,6 +2,7 @@
 import icons { Icon }
 import widgets/dialog
 import ./bests
+import ./help { Help }
 import ./play
 import ./results { StarRow }
 import ./rules/recipe { Recipe }
@@ -19,6 +20,8 @@ action start_over(recipe: Recipe) {
 }
 
 pub view Header() {
+  var shows_help = false
+
   <header>
     <hgroup>
       <h1>"Toss the Strudel Dough"</h1>
@@ -31,8 +34,12 @@ pub view Header() {
       <Tool label="Start over" on.click={start_over(play.current.recipe)}>
         <Icon name={icons.rotate_ccw}/>
       </Tool>
+      <Tool label="How to play" on.click={@shows_help = true}>
+        <Icon name={icons.circle_question_mark}/>
+      </Tool>
     </div>
   </header>
+  if @shows_help { <Help on.close={@shows_help = false}/> }
 }
 
 view Tool(label: Str, children: view(), ...button) {

@@ -41,3 +41,12 @@ test "a damaged save is ignored" {
   tab.reload()
   expect stars(tab) == [0, 0, 0]
 }
+
+test "the help gives the limits, and closes" {
+  tab = open_game()
+  tab.click("How to play")
+  expect tab.has_text(css("dialog"), "tears for good under 0.10 mm")
+  expect tab.has_text(css("dialog"), "thinner than 0.30 mm")
+  tab.click("To the kitchen")
+  expect tab.count(css("dialog")) == 0
+}

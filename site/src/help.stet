@@ -1,0 +1,32 @@
+// The rules of the game, for the player.
+import widgets/dialog
+import ./rules/score { points_per_word }
+import ./rules/sheet { reading_limit, tear_limit }
+import ./wording { millimeters }
+
+pub view Help(on.close) {
+  <dialog.Dialog class="help" aria-label="How to toss" on.close={on.close()}>
+    <h2 tabindex="-1" autofocus>"How to toss"</h2>
+    <p>
+      "Press on the dough to grip it there. Drag up for lift and sideways for spin, and let go. "
+      "To call a toss off, drag back down. The sliders do all the same things."
+    </p>
+    <ul>
+      <li><b>"Spin"</b>" thins the dough most where you hold it, so grip the thick parts."</li>
+      <li><b>"Lift"</b>" from an off-center grip draws it out long, to reach the corners."</li>
+      <li>"It stretches further in the air than it stays, and thin parts give way first."</li>
+    </ul>
+    <h2>"Oma's rules"</h2>
+    <ul>
+      <li>"You have five tosses, and the fifth lands on the table."</li>
+      <li>"The amount of dough never changes, so wider means thinner."</li>
+      <li>"Dough tears for good under {millimeters(tear_limit)} mm, even in mid-air."</li>
+      <li>
+        "A word scores {points_per_word} if all of it is under unbroken dough thinner than "
+        "{millimeters(reading_limit)} mm. Each percent of the table that's covered scores 1."
+      </li>
+      <li>"Half the words earn a star, and all earn two. For three, also cover the table with no tears."</li>
+    </ul>
+    <button class="primary big" on.click={on.close()}>"To the kitchen"</button>
+  </dialog.Dialog>
+}
