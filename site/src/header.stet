@@ -6,6 +6,7 @@ import ./help { Help }
 import ./play
 import ./results { StarRow }
 import ./rules/recipe { Recipe }
+import ./sound
 
 action start_over(recipe: Recipe) {
   skip if running
@@ -33,6 +34,9 @@ pub view Header() {
       </div>
       <Tool label="Start over" on.click={start_over(play.current.recipe)}>
         <Icon name={icons.rotate_ccw}/>
+      </Tool>
+      <Tool label={if sound.is_muted { "Unmute" } else { "Mute" }} on.click={sound.toggle()}>
+        <Icon name={if sound.is_muted { icons.volume_x } else { icons.volume_2 }}/>
       </Tool>
       <Tool label="How to play" on.click={@shows_help = true}>
         <Icon name={icons.circle_question_mark}/>

@@ -50,3 +50,11 @@ test "the help gives the limits, and closes" {
   tab.click("To the kitchen")
   expect tab.count(css("dialog")) == 0
 }
+
+test "muting outlasts a reload" {
+  tab = open_game()
+  tab.click("Mute")
+  tab.reload()
+  tab.click("Unmute")
+  expect tab.is_visible("Mute")
+}

@@ -6,7 +6,8 @@ import ./rules/game { Game }
 import ./rules/geometry { Vector }
 import ./rules/recipe { Recipe }
 import ./rules/swipe { Swipe }
-import ./rules/toss { Grip, Toss, is_within_reach }
+import ./rules/toss { Grip, Toss, is_within_reach, share }
+import ./sound
 
 const first_aim = Toss { lift: 40, spin: 45 }
 
@@ -38,7 +39,9 @@ pub fn set_grip(grip: Grip) { @aim.grip = grip }
 
 pub fn toss_dough() {
   @drag = none
-  if @current.toss(@aim) { @torn_before_toss = @current.dough.torn_count() }
+  if not @current.toss(@aim) { return }
+  @torn_before_toss = @current.dough.torn_count()
+  sound.whoosh(@aim.seconds_aloft(), share(@aim.spin))
 }
 
 pub fn begin_drag(pointer: Int, spot: Vector) {
@@ -80,19 +83,25 @@ task fly {
 }
 
 fn advance(seconds: F64) {
+  (was_aloft, had_torn) = (@current_pose.progress() < 1.0, @has_just_torn)
   @seconds_since_step += seconds
   while @seconds_since_step >= step_seconds {
     @seconds_since_step -= step_seconds
     @current.step()
   }
+
+  if was_aloft and @current_pose.progress() == 1.0 { sound.flop() }
+  if @has_just_torn and not had_torn { sound.rip() }
 }
 
-task read_out {
+task finish_game {
   run while @current.phase is :scored(_)
 
-  if @current.phase is :scored(result) { bests.record(@current.recipe, result) }
-  for _ in @current.recipe.words() {
+  :scored(result) = @current.phase else return
+  bests.record(@current.recipe, result)
+  for verdict in result.verdicts {
     await sleep(70ms)
     @words_marked += 1
+    if verdict == :legible { sound.chime(F64(@words_marked) / F64(result.verdicts.size)) }
   }
 }
