@@ -66,3 +66,13 @@ test "Oma mentions a tear after the toss that made it, and not after the next" {
   make_tosses(tab, [toss_of(0, 0, 0, 90)])
   expect not tab.has_text(css(".advice"), "That tear is there for good.")
 }
+
+test "the camera follows the toss, unless the player has asked for less motion" {
+  set_time_limit(120s)
+  is_reduced = each(false, true)
+  tab = open_game()
+  tab.set_reduced_motion(is_reduced)
+  tab.click("Toss")
+  wait(1s)
+  expect shows_cloth(tab, 210.0, 375.0) == is_reduced
+}

@@ -16,6 +16,7 @@ pub var aim = first_aim
 pub var drag: Swipe? = none
 var seconds_since_step = 0.0
 var torn_before_toss = 0
+var is_calm = false
 
 // The words are marked on the table one at a time, as if someone were reading them out.
 pub var words_marked = 0
@@ -24,7 +25,7 @@ pub live is_flying = @current.phase is :flying(_)
 pub live is_aiming = @current.phase is :aiming
 pub live has_just_torn = @current.dough.torn_count() > @torn_before_toss
 pub live toss_number = @current.tosses_made + if @is_aiming { 1 } else { 0 }
-pub live current_pose = Pose(@current, @aim, seconds_since_step: @seconds_since_step)
+pub live current_pose = Pose(@current, @aim, seconds_since_step: @seconds_since_step, is_calm: @is_calm)
 
 pub fn start(recipe: Recipe) {
   @current = Game(recipe)
@@ -41,6 +42,7 @@ pub fn toss_dough() {
   @drag = none
   if not @current.toss(@aim) { return }
   @torn_before_toss = @current.dough.torn_count()
+  @is_calm = Window.matches_media("(prefers-reduced-motion: reduce)")
   sound.whoosh(@aim.seconds_aloft(), share(@aim.spin))
 }
 

@@ -20,9 +20,17 @@ pub data Pose {
   grip: Vector,
   extent: Vector,
   table_corner: Vector,
+  // For someone who has asked for less motion, the dough doesn't whirl and the camera doesn't
+  // follow.
+  is_calm: Bool,
 }
 
-pub fn Pose.new(game: Game, aim: Toss, seconds_since_step: F64 = 0.0) -> Pose {
+pub fn Pose.new(
+  game: Game,
+  aim: Toss,
+  seconds_since_step: F64 = 0.0,
+  is_calm: Bool = false,
+) -> Pose {
   (toss, seconds) = match game.phase {
     :aiming => (aim, 0.0)
     :flying(flight) => (flight.toss, flight.seconds() + seconds_since_step)
@@ -36,6 +44,7 @@ pub fn Pose.new(game: Game, aim: Toss, seconds_since_step: F64 = 0.0) -> Pose {
     toss,
     seconds,
     extent,
+    is_calm,
     is_last: game.is_out_of_tosses(),
     grip: toss.grip.place_on(game.dough),
     table_corner: table_corner(game.recipe),
@@ -57,29 +66,37 @@ pub fn Pose.draping(self) -> F64 {
 // This is 0 at both ends of the flight, and 1 at the top.
 fn Pose.arc(self) -> F64 { 4.0 * @progress() * (1.0 - @progress()) }
 
-fn Pose.peak_height(self) -> F64 { 330.0 + 560.0 * share(@toss.lift) }
+fn Pose.peak_height(self) -> F64 {
+  if @is_calm { 120.0 } else { 330.0 + 560.0 * share(@toss.lift) }
+}
 
 pub fn Pose.place(self, flat: Vector) -> Place {
-  outwardness = flat.over(@extent).length_squared()
-  angle = flat.y.atan2(flat.x)
+  lean = 0.2 * share(@toss.grip.reach) * flat.dot(@toss.grip.direction())
+  height = held_height + (@peak_height() + lean) * @arc() + @bend(flat)
+  spun = if @is_calm { flat } else { @spun(flat) }
+  vec3(spun.x, spun.y, height).mix(draped(flat, @table_corner), @draping())
+}
 
-  // It makes whole turns, so it comes down facing the way that it was aimed.
+// The sheet makes whole turns, so it comes down facing the way that it was aimed.
+fn Pose.spun(self, flat: Vector) -> Vector {
   turns = (share(@toss.spin) * 3.0).ceil() * (@progress() * pi / 2.0).sin()
   pivot = @grip * 0.3
-  spun = pivot + (flat - pivot).rotate(heading(turns * tau))
+  pivot + (flat - pivot).rotate(heading(turns * tau))
+}
 
-  flutter = ease(0.0, 0.2, @seconds) * (1.0 - @settled())
-  ripple = (5.0 * angle - 11.0 * @seconds).sin() + 0.7 * (3.0 * angle + 7.0 * @seconds).sin()
-  droop = 0.25 * (7.0 * angle).sin() + 0.12 * (12.0 * angle).sin() - 0.5
-  waves = outwardness * (ripple * flutter + droop * (1.0 - flutter)) * (12.0 + 0.022 * @extent.y)
+// On the fists, the sheet droops in pleats. In the air, it ripples and billows.
+fn Pose.bend(self, flat: Vector) -> F64 {
+  outwardness = flat.over(@extent).length_squared()
+  angle = flat.y.atan2(flat.x)
+  wave_height = outwardness * (12.0 + 0.022 * @extent.y)
 
-  // The air holds the rim back on the way up, and is trapped under the middle on the way down.
-  billow = flutter * (0.7 - outwardness) * 0.16 * @extent.y * (1.0 - @arc())
-  lean = 0.2 * @arc() * share(@toss.grip.reach) * flat.dot(@toss.grip.direction())
-  knuckles = 26.0 * (1.0 - flutter) * (1.0 - ease(30.0, 150.0, (flat - @grip).length()))
-  height = held_height + @peak_height() * @arc() + waves + billow + lean + knuckles
-  aloft = vec3(spun.x, spun.y, height)
-  aloft.mix(draped(flat, @table_corner), @draping())
+  pleats = 0.25 * (7.0 * angle).sin() + 0.12 * (12.0 * angle).sin() - 0.5
+  knuckles = 26.0 * ease(150.0, 30.0, (flat - @grip).length())
+  ripples = (5.0 * angle - 11.0 * @seconds).sin() + 0.7 * (3.0 * angle + 7.0 * @seconds).sin()
+  billow = (0.7 - outwardness) * 0.16 * @extent.y * (1.0 - @arc())
+
+  freedom = ease(0.0, 0.2, @seconds) * (1.0 - @settled())
+  (1.0 - freedom) * (pleats * wave_height + knuckles) + freedom * (ripples * wave_height + billow)
 }
 
 // The fists follow the dough up and draw back. They return to catch it, unless it's the last toss.
@@ -98,8 +115,8 @@ pub fn Pose.fists(self) -> Place {
 // read the result.
 pub fn Pose.camera(self) -> Camera {
   end = @toss.seconds_aloft() + settling_seconds
-  looking_up =
-    ease(0.0, 0.5 * @toss.seconds_aloft(), @seconds) - ease(0.45 * end, end - 0.2, @seconds)
+  rising = ease(0.0, 0.5 * @toss.seconds_aloft(), @seconds)
+  looking_up = if @is_calm { 0.0 } else { rising - ease(0.45 * end, end - 0.2, @seconds) }
   reading = if @is_last { ease(end - 1.0, end, @seconds) } else { 0.0 }
 
   aiming_zoom = min(0.56, min(440.0 / max(@extent.x, @table_corner.x + 100.0), 325.0 / @extent.y))
