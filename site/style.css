@@ -37,7 +37,7 @@ h2 { margin: 0; font: bold 1.4rem var(--font-heading); }
 
 .tools { display: flex; gap: 0.25rem; align-items: center; }
 
-.recipes { margin-right: auto; }
+.recipes { margin-right: auto; background: #eadbb9; }
 .recipes button { flex-direction: column; gap: 0.1rem; height: auto; padding: 0.3rem 0.8rem; }
 
 .scene {
@@ -114,6 +114,8 @@ button.big { min-height: 2.75rem; font-size: 1.05rem; font-weight: 600; }
 
 .results { outline: none; }
 .results .row > button { flex: 1; }
+.results button:not(.primary, :hover) { background: #f0e3c6; }
+.tally dt { font-size: inherit; color: inherit; }
 .verdict { display: flex; gap: 0.5rem; align-items: center; justify-content: space-between; font-size: 1.3rem; }
 
 .stars { display: inline-flex; color: #a8905c; }
@@ -134,6 +136,10 @@ button.big { min-height: 2.75rem; font-size: 1.05rem; font-weight: 600; }
 .help h2 { outline: none; }
 .help :is(p, ul) { margin-block: 0.6rem; }
 .help button { width: 100%; }
+
+@media (max-height: 44rem) {
+  .panel > section { gap: 0.2rem; padding-block: 0.6rem; }
+}
 
 @media (max-width: 52rem) and (orientation: portrait), (max-width: 40rem) {
   main { grid-template-columns: minmax(0, 1fr); align-content: start; padding: 0.6rem; }

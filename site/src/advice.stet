@@ -3,7 +3,7 @@ import ./rules/game { Game }
 import ./rules/geometry { Box, Vector }
 import ./rules/reading { Verdict }
 import ./rules/score { Score, percent_covered }
-import ./rules/sheet { Sheet, reading_limit }
+import ./rules/sheet { Sheet, reading_limit, tear_limit }
 import ./rules/survey { Survey, warning_limit }
 import ./rules/toss { Grip }
 import ./wording
@@ -27,11 +27,13 @@ fn next_move(dough: Sheet, table_top: Box) -> Text {
     (measured.thinnest, measured.thickest) else return "There's nothing left but holes."
 
   if thinnest.thickness < warning_limit {
-    return "Gently! It's close to tearing {place_name(thinnest.place, dough)}, where it's red."
+    return "Gently! It's close to tearing {place_name(thinnest.place, dough)}."
   }
 
   if thickest.thickness >= reading_limit {
-    return "It's thickest {place_name(thickest.place, dough)}. Grip it there and spin."
+    // A hard toss can halve the thickness for a moment.
+    manner = if thinnest.thickness < 2 * tear_limit { "spin, but softly" } else { "spin" }
+    return "It's thickest {place_name(thickest.place, dough)}. Grip it there and {manner}."
   }
 
   covered = percent_covered(dough, table_top)
@@ -39,7 +41,7 @@ fn next_move(dough: Sheet, table_top: Box) -> Text {
     return "It's thin enough, and it covers the table. Hardly touch it now."
   }
 
-  "It's thin enough, and covers {covered}% of the table. Grip toward a bare corner and lift."
+  "It's thin enough, and covers {covered}% of the table. To reach a bare corner, grip toward it and lift."
 }
 
 fn place_name(place: Vector, dough: Sheet) -> Text {
@@ -63,5 +65,6 @@ fn review(result: Score) -> Text {
     if lost > 0 { losses.push("{lost.with_noun("word", "words")} to {reason}") }
   }
 
-  "You lost {losses.join(", and ")}."
+  last = losses.pop() else panic("under two stars, a word was lost")
+  if losses.is_empty() { "You lost {last}." } else { "You lost {losses.join(", ")}, and {last}." }
 }

@@ -31,7 +31,7 @@ fn thickness_range(measured: Survey) -> Text {
   "{millimeters(thinnest.thickness)}–{millimeters(thickest.thickness)} mm"
 }
 
-const bar_width = 11
+const bar_width = 9
 const readable_width = band_of(reading_limit) * bar_width
 const baseline = 70
 
@@ -54,7 +54,7 @@ view Histogram(measured: Survey) {
         y={baseline - height}
         width={bar_width - 1}
         height={height}
-        fill="hsl({shade.hue} 58% {shade.lightness}%)"
+        fill="hsl({shade.hue} {shade.saturation}% {shade.lightness}%)"
       />
     }
     <line x1="-92" x2="243" y1={baseline} y2={baseline}/>

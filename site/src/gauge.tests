@@ -46,3 +46,11 @@ test "the map shows thick dough brown, and readable dough green" {
   plain = color_at(tab, 500.0, 370.0)
   expect plain.r > plain.g
 }
+
+test "even the thickest lump is on the gauge" {
+  set_time_limit(120s)
+  tab = open_game()
+  tab.click(css("#recipe-cherry"))
+  chart = tab.bounding_box(css(".gauge svg"))
+  expect tab.bounding_boxes(css(".bar")).all(bar => bar.x + bar.width / 2.0 < chart.x + chart.width)
+}

@@ -25,7 +25,9 @@ pub view Help(on.close) {
         "A word scores {points_per_word} if all of it is under unbroken dough thinner than "
         "{millimeters(reading_limit)} mm. Each percent of the table that's covered scores 1."
       </li>
-      <li>"Half the words earn a star, and all earn two. For three, also cover the table with no tears."</li>
+      <li>
+        "Half the words earn a star, and all earn two. For three, also cover the table with no tears."
+      </li>
     </ul>
     <button class="primary big" on.click={on.close()}>"To the kitchen"</button>
   </dialog.Dialog>

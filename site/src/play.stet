@@ -25,7 +25,9 @@ pub live is_flying = @current.phase is :flying(_)
 pub live is_aiming = @current.phase is :aiming
 pub live has_just_torn = @current.dough.torn_count() > @torn_before_toss
 pub live toss_number = @current.tosses_made + if @is_aiming { 1 } else { 0 }
-pub live current_pose = Pose(@current, @aim, seconds_since_step: @seconds_since_step, is_calm: @is_calm)
+
+pub live current_pose =
+  Pose(@current, @aim, seconds_since_step: @seconds_since_step, is_calm: @is_calm)
 
 pub fn start(recipe: Recipe) {
   @current = Game(recipe)

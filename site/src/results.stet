@@ -20,8 +20,12 @@ pub view Results(recipe: Recipe, result: Score) {
       <h2>{wording.praise(result.stars())}</h2>
       <StarRow stars={result.stars()}/>
     </div>
-    <Tally result={result}/>
-    <small>"Your best is {bests.best_for(recipe).points}, out of {result.most_points()}."</small>
+    <div>
+      <Tally result={result}/>
+      <small class="muted">
+        "Your best is {bests.best_for(recipe).points}, out of {result.most_points()}."
+      </small>
+    </div>
     <p class="reading">
       for i, word in recipe.words() key i {
         if result.verdicts.get(i) == :legible { {word.text} } else { <del>{word.text}</del> }

@@ -48,7 +48,7 @@ pub view Stage() {
     width={@pixels_across}
     height={@pixels_across * 3 / 4}
     role="img"
-    aria-label="A table whose cloth has the recipe for {play.current.recipe.title}"
+    aria-label="A sheet of dough, over a cloth that's printed with the recipe for {play.current.recipe.title}"
     class.aiming={play.is_aiming}
     on.pointerdown={if event.button == 0 { play.begin_drag(event.id, spot_of(event)) }}
     on.pointermove={play.move_drag(event.id, spot_of(event))}

@@ -5,13 +5,16 @@ import ../rules/survey { Survey, band_of, bands, warning_limit }
 import ./painter { Painter }
 import ./pose { Pose }
 
-pub data Shade { hue: Int, lightness: Int }
+pub data Shade { hue: Int, saturation: Int = 58, lightness: Int }
 
 // Red is about to tear, green can be read through, and brown is too thick. The browns are spread
 // over the dough that there is, so the lumps stand out from the first toss on.
 pub fn shade_of(band: Int, measured: Survey) -> Shade {
   if bands[band] < warning_limit { return Shade { hue: 6, lightness: 46 + 6 * band } }
-  if bands[band] < reading_limit { return Shade { hue: 135, lightness: 86 - 6 * band } }
+  if bands[band] < reading_limit {
+    return Shade { hue: 160, saturation: 36, lightness: 86 - 6 * band }
+  }
+
   first = max(measured.areas.find_where(area => area > 0) else 0, band_of(reading_limit))
   Shade { hue: 36, lightness: max(76 - 8 * (band - first), 20) }
 }
@@ -28,7 +31,7 @@ pub fn draw_map(painter: Painter, dough: Sheet, pose: Pose) {
   pen.line_width = 0.6
   for band, patches in by_band {
     shade = shade_of(band, measured)
-    pen.fill_style = "hsl({shade.hue} 58% {shade.lightness}% / 0.88)"
+    pen.fill_style = "hsl({shade.hue} {shade.saturation}% {shade.lightness}% / 0.88)"
     pen.begin_path()
     for patch in patches {
       painter.trace([places[patch.a], places[patch.b], places[patch.c]])

@@ -35,11 +35,11 @@ fn Recipe.lines(self) -> List<Text> {
     ]
     :cherry => [
       "Stone two pounds of sour cherries.",
-      "Toast ground almonds in butter and",
-      "scatter them over. Heap on the fruit",
+      "Toast ground nuts in butter and",
+      "strew them over. Pile on the fruit",
       "with sugar, cloves, a little kirsch.",
       "Roll tightly, bake until crisp, then",
-      "dust it white as fresh Alpine snow.",
+      "dust it white as new Alpine snow.",
     ]
   }
 }
