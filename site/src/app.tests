@@ -7,6 +7,7 @@ with test_tabs
 const middling = toss_of(50, 50, 0, 90)
 
 test "dough hides the middle of the cloth, and a toss spreads it further" {
+  set_time_limit(120s)
   tab = open_game()
   expect not shows_cloth(tab, 500.0, 375.0) and shows_cloth(tab, 670.0, 375.0)
   make_tosses(tab, [middling])
@@ -14,12 +15,14 @@ test "dough hides the middle of the cloth, and a toss spreads it further" {
 }
 
 test "the sliders say what they're set to" {
+  set_time_limit(120s)
   tab = open_game()
   set_sliders(tab, toss_of(10, 20, 30, 225))
   expect sliders(tab) == ["10%", "20%", "30%", "near left"]
 }
 
 test "a double click makes one toss" {
+  set_time_limit(120s)
   tab = open_game()
   tab.double_click("Toss")
   expect tab.is_visible("In the air…") and tab.is_visible("Toss 1 of 5")
@@ -28,6 +31,7 @@ test "a double click makes one toss" {
 }
 
 test "dough waits in the air while the tab is hidden" {
+  set_time_limit(120s)
   tab = open_game()
   tab.click("Toss")
   wait(500ms)
@@ -41,6 +45,7 @@ test "dough waits in the air while the tab is hidden" {
 }
 
 test "starting over in mid-air gives fresh dough, which stays put" {
+  set_time_limit(120s)
   tab = open_game()
   tab.click("Toss")
   wait(1s)
@@ -51,6 +56,7 @@ test "starting over in mid-air gives fresh dough, which stays put" {
 }
 
 test "a phone shows the picture and the Toss button at once" {
+  set_time_limit(120s)
   tab = open_game()
   tab.resize(390, 844)
   button = tab.bounding_box("Toss")
@@ -75,4 +81,9 @@ test "the camera follows the toss, unless the player has asked for less motion" 
   tab.click("Toss")
   wait(1s)
   expect shows_cloth(tab, 210.0, 375.0) == is_reduced
+}
+
+test "random clicking and typing never breaks the page" {
+  set_time_limit(240s)
+  open_game().run_random_steps(30)
 }

@@ -24,11 +24,16 @@ task follow_aim {
 
 fn rim_after(toss: Toss) -> List<Vector> {
   var dough = copy play.current.dough
+
+  // The points are numbered from the middle outward.
+  loops = trace_loops(dough.unbroken(), dough.points.size)
+  outermost = loops.max_by(path => path.max() else 0) else return []
+
   var trial = Flight(dough, toss)
   while not trial.is_over() {
     if trial.steps % steps_per_frame == 0 { _ = await Window.next_frame() }
     dough.stretch(trial.step(dough))
   }
 
-  trace_loops(dough.patches, dough.points.size)[0].map(i => dough.points[i].in_mm())
+  outermost.map(i => dough.points[i].in_mm())
 }

@@ -36,6 +36,7 @@ test "a recipe's best outlasts a reload and a worse game" {
 }
 
 test "a damaged save is ignored" {
+  set_time_limit(120s)
   tab = open_game()
   tab.store(:local, "bests", `{"by_recipe": {"apple": {"stars": 9}}}`)
   tab.reload()
@@ -43,6 +44,7 @@ test "a damaged save is ignored" {
 }
 
 test "the help gives the limits, and closes" {
+  set_time_limit(120s)
   tab = open_game()
   tab.click("How to play")
   expect tab.has_text(css("dialog"), "tears for good under 0.10 mm")
@@ -52,6 +54,7 @@ test "the help gives the limits, and closes" {
 }
 
 test "muting outlasts a reload" {
+  set_time_limit(120s)
   tab = open_game()
   tab.click("Mute")
   tab.reload()

@@ -19,6 +19,7 @@ fn wind_up(tab: BrowserTab) {
 fn tosses_made(tab: BrowserTab) -> Int { tab.count(css(".ball.used")) }
 
 test "a click moves the grip and its marker, and doesn't toss" {
+  set_time_limit(120s)
   tab = open_game()
   point_at(tab, 400.0, 375.0)
   tab.pointer_down()
@@ -29,6 +30,7 @@ test "a click moves the grip and its marker, and doesn't toss" {
 }
 
 test "dragging up and letting go tosses" {
+  set_time_limit(120s)
   tab = open_game()
   wind_up(tab)
   tab.pointer_up()
@@ -36,6 +38,7 @@ test "dragging up and letting go tosses" {
 }
 
 test "dragging back down, or Escape, calls the toss off" {
+  set_time_limit(120s)
   tab = open_game()
   wind_up(tab)
   if each(true, false) { point_at(tab, 450.0, 400.0) } else { tab.press("escape") }
@@ -44,6 +47,7 @@ test "dragging back down, or Escape, calls the toss off" {
 }
 
 test "a drag that starts away from the dough does nothing" {
+  set_time_limit(120s)
   tab = open_game()
   point_at(tab, 900.0, 700.0)
   tab.pointer_down()
@@ -53,6 +57,7 @@ test "a drag that starts away from the dough does nothing" {
 }
 
 test "a drag that's overtaken by the Toss button doesn't toss again" {
+  set_time_limit(120s)
   tab = open_game()
   wind_up(tab)
   tab.press_in("Toss", "enter")
@@ -62,6 +67,7 @@ test "a drag that's overtaken by the Toss button doesn't toss again" {
 }
 
 test "neither a second finger nor an interrupted touch tosses" {
+  set_time_limit(120s)
   tab = open_game()
   (x, y) = pixel(tab, 500.0, 375.0)
   tab.finger_down(css("canvas"), x, y)

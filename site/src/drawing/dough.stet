@@ -20,7 +20,7 @@ const toward_light = vec3(-0.5, -0.35, 0.79)
 pub fn draw_dough(painter: Painter, dough: Sheet, pose: Pose) {
   pen = painter.pen
   places = dough.points.map(point => pose.place(point.in_mm()))
-  loops = trace_loops(dough.patches.filter(patch => not patch.is_torn), dough.points.size)
+  loops = trace_loops(dough.unbroken(), dough.points.size)
   draw_shadow(painter, loops, places, pose.table_corner)
 
   spots = places.map(place => painter.camera.project(place))

@@ -46,9 +46,16 @@ pub fn Pose.new(
     extent,
     is_calm,
     is_last: game.is_out_of_tosses(),
-    grip: toss.grip.place_on(game.dough),
+    grip: grip_place(game, aim, seconds),
     table_corner: table_corner(game.recipe),
   }
+}
+
+// During a flight, the fists go from where they threw to where they'll hold the dough next.
+fn grip_place(game: Game, aim: Toss, seconds: F64) -> Vector {
+  next = aim.grip.place_on(game.dough)
+  :flying(thrown) = game.phase else return next
+  thrown.grip.mix(next, ease(0.7, 1.0, seconds / thrown.toss.seconds_aloft()))
 }
 
 // This goes from 0 to 1 while the dough is in the air.

@@ -32,6 +32,7 @@ Pull is vector
 
 pub type Flight {
   pub readonly toss: Toss,
+  pub readonly grip: Vector,
   pub readonly steps: Int = 0,
   nodes: List<Node>,
   pulls: List<Pull>,
@@ -49,7 +50,7 @@ pub fn Flight.new(dough: Sheet, toss: Toss) -> Flight {
     pull_at((patch.shape(dough.points).middle() - grip) * (1.0 / radius), toss) * strength
   })
 
-  Flight { toss, nodes, pulls }
+  Flight { toss, grip, nodes, pulls }
 }
 
 // Spin spreads the whole sheet, and most of all round the grip. Lift from an off-center grip draws

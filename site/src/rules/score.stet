@@ -39,7 +39,7 @@ const sample_gap = 10 * microns_per_mm
 
 // Tries the middle of each square centimeter, and rounds down, so that 100 means all of them.
 pub fn percent_covered(dough: Sheet, table_top: Box) -> Int {
-  whole = dough.patches.filter(patch => not patch.is_torn).map(patch => patch.shape(dough.points))
+  whole = dough.unbroken().map(patch => patch.shape(dough.points))
   var tried = 0, covered = 0
   for y in table_top.top + sample_gap / 2..table_top.bottom by sample_gap {
     in_row = whole.filter(shape => shape.touches(Box { ..table_top, top: y, bottom: y }))

@@ -53,6 +53,8 @@ pub fn Sheet.volume(self) -> Int { @patches.sum(patch => Int(patch.volume)) }
 
 pub fn Sheet.torn_count(self) -> Int { @patches.count(patch => patch.is_torn) }
 
+pub fn Sheet.unbroken(self) -> List<Patch> { @patches.filter(patch => not patch.is_torn) }
+
 // Moves every point. This is the only way in which a sheet changes.
 pub fn Sheet.stretch(edit self, take points: List<Point>) {
   require points.size == @points.size

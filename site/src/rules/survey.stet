@@ -16,24 +16,22 @@ pub const bands: List<Int> = [
 // The thickness is in microns.
 pub data Sample { thickness: Int, place: Vector }
 
-// The samples and the areas leave out what's torn. There's one area for each band.
+// All of these leave out what's torn. There's one area for each band.
 pub data Survey { thinnest: Sample?, thickest: Sample?, areas: List<Int>, size_mm: Vector }
 
 pub fn band_of(thickness: Int) -> Int { bands.partition_point(least => least <= thickness) - 1 }
 
 pub fn Survey.new(dough: Sheet) -> Survey {
   var samples = List<Sample>(), areas = List.filled(bands.size, 0)
-  for patch in dough.patches {
-    if patch.is_torn { continue }
+  var low = vec2(0.0, 0.0), high = vec2(0.0, 0.0)
+  for patch in dough.unbroken() {
     (shape, thickness) = (patch.shape(dough.points), patch.thickness(dough.points))
     samples.push(Sample { thickness, place: shape.middle() })
     areas[band_of(thickness)] += shape.double_area() / 2
-  }
-
-  var low = vec2(0.0, 0.0), high = vec2(0.0, 0.0)
-  for point in dough.points {
-    low = low.min(point.in_mm())
-    high = high.max(point.in_mm())
+    for corner in [shape.a, shape.b, shape.c] {
+      low = low.min(corner.in_mm())
+      high = high.max(corner.in_mm())
+    }
   }
 
   Survey {

@@ -1,6 +1,6 @@
 // What the player chooses for one toss, and where that puts their fists.
 import vectors { vec2 }
-import ./geometry { Vector, heading }
+import ./geometry { Point, Vector, heading }
 import ./sheet { Sheet }
 
 pub type Percent = Int where 0 <= it <= 100
@@ -26,8 +26,13 @@ pub fn Toss.seconds_aloft(self) -> F64 { 1.3 + 0.9 * share(@lift) }
 
 pub fn Grip.direction(self) -> Vector { heading(F64(@bearing - 90).to_radians()) }
 
+// A grip that falls in a hole slides to the nearest dough.
 pub fn Grip.place_on(self, dough: Sheet) -> Vector {
-  @direction() * (share(@reach) * full_reach(dough, @direction()))
+  wanted = @direction() * (share(@reach) * full_reach(dough, @direction()))
+  shapes = dough.unbroken().map(patch => patch.shape(dough.points))
+  point = Point.nearest(wanted)
+  if shapes.any(shape => shape.contains(point)) { return wanted }
+  shapes.map(shape => shape.middle()).min_by(middle => (middle - wanted).length()) else wanted
 }
 
 pub fn Grip.nearest(place: Vector, dough: Sheet) -> Grip {

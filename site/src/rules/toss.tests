@@ -16,3 +16,12 @@ test "pointing at a grip chooses that grip" (grip: Grip) {
 test "pointing off the dough grips the nearest side" {
   expect Grip.nearest(vec2(-900.0, 0.0), disc) == Grip { reach: 100, bearing: 270 }
 }
+
+test "a grip over a hole takes hold of the hole's lip" {
+  patches = disc.patches.map(patch => {
+    sheet.Patch { ..patch, is_torn: patch.shape(disc.points).middle().x > 100.0 }
+  })
+
+  place = Grip { reach: 100, bearing: 90 }.place_on(Sheet(disc.points, patches))
+  expect 80.0 < place.x <= 100.0 and place.y.abs() < 50.0
+}
