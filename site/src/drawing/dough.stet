@@ -63,7 +63,7 @@ fn draw_shadow(painter: Painter, loops: [Loop], places: [Place], table_corner: V
   pen.restore()
 }
 
-pub fn rounded_path(loops: [Loop], spots: [Vector]) -> Path2D {
+fn rounded_path(loops: [Loop], spots: [Vector]) -> Path2D {
   path = Path2D()
   for corners in loops {
     start = spots[corners[corners.size - 1]].mix(spots[corners[0]], 0.5)

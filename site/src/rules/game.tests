@@ -1,3 +1,4 @@
+import ./geometry { Box, Point }
 import ./plays { perfect_tosses, played, toss_of }
 
 const gentle = toss_of(20, 20, 0, 90)
@@ -74,4 +75,30 @@ test "nor do the wildest" {
   recipe = each(Recipe.apple, Recipe.cheese, Recipe.cherry)
   toss = toss_of(100, each(0, 100), each(0, 50, 100), each(0, 135, 270))
   expect is_flat_and_in_the_room(played(recipe, List.filled(5, toss)).dough)
+}
+
+// The rules look for dough at a few dozen spots on a word. This looks at every millimeter.
+test "a word that scores at the rim of the sheet is covered all the way round" {
+  game = played(:cheese, List.filled(5, toss_of(60, each(45, 50, 55), 20, each(0, 130))))
+  :scored(result) = game.phase else panic("the game isn't over")
+  expect result.verdicts.has(:bare) and result.verdicts.has(:legible)
+  shapes = game.dough.unbroken().map(patch => patch.shape(game.dough.points))
+  for i, word in game.recipe.words() {
+    if result.verdicts[i] != :legible { continue }
+    near = shapes.filter(shape => shape.touches(word.box))
+    expect perimeter(word.box).all(point => near.any(shape => shape.contains(point)))
+  }
+}
+
+fn perimeter(box: Box) -> List<Point> {
+  var points = List<Point>()
+  for x in box.left..box.right by 1000 {
+    points.extend([Point { x, y: box.top }, Point { x, y: box.bottom }])
+  }
+
+  for y in box.top..box.bottom by 1000 {
+    points.extend([Point { x: box.left, y }, Point { x: box.right, y }])
+  }
+
+  points
 }
