@@ -3,6 +3,7 @@ import browser
 import vectors { vec2, vec3 }
 import ../rules/geometry { Vector }
 import ../rules/recipe { Recipe, Word, type_size_mm }
+import ./camera { Place }
 import ./drape { border, draped, rectangle, table_corner }
 import ./painter { Painter }
 
@@ -41,12 +42,14 @@ fn draw_skirt(painter: Painter, corner: Vector) {
   top = border(corner, per_side: 48).map(point => draped(point, corner))
   hem = border(corner + skirt, per_side: 48).map(point => draped(point, corner))
   painter.fill("#5b8ebd", hem)
+  var strips_by_depth = List.filled(8, List<List<Place>>())
   for i in 0..hem.size {
     next = (i + 1) % hem.size
-    shade = (0.16 + (hem[i].z - hem[next].z) / 50.0).clamp(0.0, 0.35)
-    painter.fill("rgb(12 32 70 / {shade.to_fixed(2)})", [top[i], top[next], hem[next], hem[i]])
+    depth = (3.7 + 0.4 * (hem[i].z - hem[next].z)).to_int_clamped(0, 7)
+    strips_by_depth[depth].push([top[i], top[next], hem[next], hem[i]])
   }
 
+  for depth, strips in strips_by_depth { painter.fill_all("rgb(12 32 70 / {5 * depth}%)", strips) }
   painter.stroke("#d5e3ee", 2.0, hem)
 }
 

@@ -21,6 +21,14 @@ pub fn Painter.fill(self, color: Str, corners: [Place]) {
   @pen.fill()
 }
 
+// One fill of many shapes is much quicker than a fill for each.
+pub fn Painter.fill_all(self, color: Str, shapes: [List<Place>]) {
+  @pen.begin_path()
+  for corners in shapes { @trace(corners) }
+  @pen.fill_style = color
+  @pen.fill()
+}
+
 pub fn Painter.stroke(self, color: Str, width: F64, corners: [Place]) {
   @pen.begin_path()
   @trace(corners)
