@@ -1,8 +1,17 @@
-import test_tabs { css, wait }
+import test_tabs { BrowserTab, TestColor, css, wait }
 import ./rules/plays { perfect_tosses, tearing_tosses, toss_of }
-import ./steps { make_tosses, open_game, shows_cloth }
+import ./steps { color_at, make_tosses, open_game, shows_cloth }
 
 with test_tabs
+
+// Returns colors from a row of the picture that's about as long as a short word.
+fn colors_from(tab: BrowserTab, x: F64, y: F64) -> List<TestColor> {
+  List.filled_by(16, i => color_at(tab, x + 4.0 * F64(i), y))
+}
+
+fn is_ink(color: TestColor) -> Bool { color.r < 110 }
+
+fn is_hole_tag(color: TestColor) -> Bool { color.r > color.g + 100 }
 
 test "a perfect sheet scores every word and the whole table" {
   set_time_limit(120s)
@@ -28,6 +37,12 @@ test "a hole shows the cloth, and costs the words that it touches" {
   expect tab.texts(css(".tally dd")) == ["180", "89", "269"]
   expect tab.count(css(".verdict .earned")) == 1
   expect tab.is_visible("You lost 9 words to holes.")
+
+  // On the table, "with" is inked in, and "crumbs" has a tag.
+  wait(3s)
+  expect colors_from(tab, 150.0, 329.0).any(is_ink)
+  expect not colors_from(tab, 150.0, 355.0).any(is_hole_tag)
+  expect colors_from(tab, 575.0, 433.0).any(is_hole_tag)
 }
 
 test "dough that was never stretched scores only what it covers, and can be tried again" {
@@ -38,9 +53,24 @@ test "dough that was never stretched scores only what it covers, and can be trie
   // A disc of radius 27 cm covers a quarter of a table that's 120 by 76.
   expect tab.texts(css(".tally dd")) == ["0", "25", "25"]
 
+  // None of "cinnamon" shows through.
+  expect colors_from(tab, 470.0, 329.0).all(color => color.r > 225)
+
   // One press too many doesn't wipe the score.
   tab.press("enter")
   expect tab.is_visible("Dumplings, perhaps")
   tab.click("Try again")
   expect tab.is_visible("Toss 1 of 5") and tab.is_focused("Toss")
+}
+
+test "a short recipe is marked afresh after a long one" {
+  set_time_limit(180s)
+  tab = open_game()
+  tab.click(css("#recipe-cherry"))
+  for count in [38, 27] {
+    make_tosses(tab, List.filled(5, toss_of(0, 0, 0, 90)))
+    wait(3s)
+    expect tab.is_visible("0 of {count} words read")
+    tab.click("Next recipe")
+  }
 }
