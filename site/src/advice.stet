@@ -8,9 +8,12 @@ import ./rules/survey { Survey, warning_limit }
 import ./rules/toss { Grip }
 import ./wording
 
+const welcome = "Press on the dough to choose your grip. Drag up for lift and sideways for spin, "
+  + "and let go. The dashes show how far it will spread."
+
 pub fn advice_on(game: Game, has_just_torn: Bool) -> Text {
   match game.phase {
-    :aiming if game.tosses_made == 0 => "Press on the dough to choose your grip. Drag up for lift and sideways for spin, and let go. The dashes show how far it will spread."
+    :aiming if game.tosses_made == 0 => welcome
     :aiming => {
       tear = if has_just_torn { "That tear is there for good. " } else { "" }
       last = if game.is_last_toss_next() { " This toss lands on the table." } else { "" }
@@ -41,7 +44,8 @@ fn next_move(dough: Sheet, table_top: Box) -> Text {
     return "It's thin enough, and it covers the table. Hardly touch it now."
   }
 
-  "It's thin enough, and covers {covered}% of the table. To reach a bare corner, grip toward it and lift."
+  "It's thin enough, and covers {covered}% of the table. "
+    + "To reach a bare corner, grip toward it and lift."
 }
 
 fn place_name(place: Vector, dough: Sheet) -> Text {

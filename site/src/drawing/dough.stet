@@ -116,7 +116,7 @@ fn Surface.color(self, warning: F64) -> Color {
   blush = warning * ease(F64(warning_limit), F64(tear_limit), microns)
 
   // The shadows are warm, since some light comes through.
-  shadow = toward_light.z - @facing.normalize_or_zero().dot(toward_light)
+  shadow = max(toward_light.z - @facing.normalize_or_zero().dot(toward_light), -0.04)
   lit = cream.mix(vec3(255.0, 120.0, 105.0), blush) - vec3(85.0, 120.0, 150.0) * shadow
   vec4(lit.x, lit.y, lit.z, 255.0 * opacity(microns))
 }
