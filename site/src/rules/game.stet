@@ -50,6 +50,11 @@ pub fn Game.step(edit self) {
     identical(self, old self)
   }
 
+  // The score is for the sheet as it landed, over this recipe's words.
+  claim if old @phase is :flying(_) and @phase is :scored(earned) {
+    earned == score_of(@dough, @recipe.words(), @recipe.table_top())
+  }
+
   // No hole ever heals.
   claim every i, patch in old @dough.patches {
     if patch.is_torn { @dough.patches[i].is_torn }
