@@ -73,7 +73,11 @@ fn area_mm(dough: Sheet) -> F64 {
 
 pub fn Flight.seconds(self) -> F64 { F64(@steps) * step_seconds }
 
-pub fn Flight.is_over(self) -> Bool { @seconds() >= @toss.seconds_aloft() + settling_seconds }
+pub fn Flight.is_over(self) -> Bool {
+  claim if result { @steps >= 180 } else { @steps < 270 }
+
+  @seconds() >= @toss.seconds_aloft() + settling_seconds
+}
 
 // Returns where the points are one step later.
 pub fn Flight.step(edit self, dough: Sheet) -> List<Point> {

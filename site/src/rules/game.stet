@@ -1,7 +1,7 @@
 // One game is five tosses of one sheet, and then its score.
 import ./flight { Flight }
 import ./recipe { Recipe, ball_for }
-import ./rolling { roll_out }
+import ./rolling { roll_out, volume_per_gram }
 import ./score { Score, score_of }
 import ./sheet { Sheet, is_one_stretch }
 import ./toss { Toss }
@@ -23,8 +23,34 @@ pub type Game {
     :flying(_) => 1 <= @tosses_made <= 5
     :scored(_) => @tosses_made == 5
   }
+  claim every method { carries_on(old self, self) }
+  // The count goes up by one when the dough leaves the player's hands, and at no other time.
+  claim every method {
+    @tosses_made
+      == old @tosses_made + if old @phase is :aiming and @phase is not :aiming { 1 } else { 0 }
+  }
+  // The dough changes only in the air, and a score is final.
+  claim every method { old @phase is :flying(_) or identical(@dough, old @dough) }
+  claim every method {
+    if old @phase is :scored(_) { identical(self, old self) }
+  }
+
+// It's still the same game: no toss has been given back, no dough has moved from one patch to
+// another, and no hole has healed.
+pub spec fn carries_on(before: Game, after: Game) -> Bool {
+  after.recipe == before.recipe
+    and after.tosses_made >= before.tosses_made
+    and after.dough.patches.size == before.dough.patches.size
+    and every i, patch in before.dough.patches {
+      after.dough.patches[i].volume == patch.volume
+        and (after.dough.patches[i].is_torn or not patch.is_torn)
+    }
+}
 
 pub fn Game.new(recipe: Recipe) -> Game {
+  claim result.recipe == recipe and result.tosses_made == 0 and result.phase is :aiming
+  claim result.dough.volume() == ball_for(recipe).grams * volume_per_gram
+
   dough = roll_out(ball_for(recipe))
   Game { recipe, starting_volume: dough.volume(), dough }
 }
@@ -34,6 +60,11 @@ pub fn Game.toss(edit self, toss: Toss) -> Bool {
   claim result == (old @phase is :aiming)
   claim @tosses_made == old @tosses_made + if result { 1 } else { 0 }
   claim identical(@dough, old @dough)
+  claim if result {
+    @phase is :flying(thrown) and thrown.toss == toss and thrown.steps == 0
+  } else {
+    identical(self, old self)
+  }
 
   if @phase is not :aiming { return false }
   @phase = :flying(Flight(@dough, toss))
@@ -44,10 +75,20 @@ pub fn Game.toss(edit self, toss: Toss) -> Bool {
 // Moves a flight on by one step.
 pub fn Game.step(edit self) {
   claim @starting_volume == old @starting_volume
+  claim @tosses_made == old @tosses_made
   claim if old @phase is :flying(_) {
     is_one_stretch(old @dough, @dough)
   } else {
     identical(self, old self)
+  }
+
+  // The same flight goes on, and it lasts from two to three seconds, at 90 steps a second.
+  claim if old @phase is :flying(before) {
+    if @phase is :flying(after) {
+      after.toss == before.toss and after.steps == before.steps + 1 and after.steps < 270
+    } else {
+      before.steps + 1 >= 180
+    }
   }
 
   // The score is for the sheet as it landed, over this recipe's words.

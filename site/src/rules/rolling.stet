@@ -14,6 +14,8 @@ pub const volume_per_gram = 800_000_000_000
 pub data Ball { grams: Int, seed: Int = 0, lumpiness: F64 = 0.0 }
 
 pub fn roll_out(ball: Ball) -> Sheet {
+  claim result.volume() == ball.grams * volume_per_gram
+
   points = ring_points(ball)
   var patches = ring_patches()
   lumps = Lumps(ball.seed)
