@@ -2,6 +2,8 @@
 // the middle of the table, with x to the right and y toward the player.
 import vectors { vec2 }
 
+part proofs/geometry
+
 pub const microns_per_mm = 1000
 
 // The flight and the drawings work in millimeters, and needn't be exact.
@@ -21,7 +23,7 @@ pub fn Point.in_mm(self) -> Vector {
   vec2(F64(@x) / F64(microns_per_mm), F64(@y) / F64(microns_per_mm))
 }
 
-// The corners go clockwise, as the player sees them.
+// The corners go clockwise, as the player sees them, unless the triangle has been turned over.
 pub data Triangle { a: Point, b: Point, c: Point }
 
 // This is positive if the path through the three points turns clockwise, and 0 if it's straight.
@@ -30,7 +32,31 @@ fn turn(from: Point, to: Point, point: Point) -> Int {
 }
 
 // Twice the area is always a whole number.
-pub fn Triangle.double_area(self) -> Int { turn(@a, @b, @c).abs() }
+pub fn Triangle.double_area(self) -> Int {
+  // This is Heron's formula, which needs only the lengths of the sides.
+  spec p = squared_distance(@a, @b)
+  spec q = squared_distance(@b, @c)
+  spec r = squared_distance(@c, @a)
+  claim result >= 0 and 4 * result * result == 4 * p * q - (p + q - r) * (p + q - r)
+
+  turn(@a, @b, @c).abs()
+}
+
+spec fn squared_distance(from: Point, to: Point) -> Int {
+  (to.x - from.x) * (to.x - from.x) + (to.y - from.y) * (to.y - from.y)
+}
+
+pub fn Triangle.is_turned_over(self) -> Bool {
+  // This is the sign of the area, by the shoelace formula.
+  claim result
+    == (@a.x * @b.y + @b.x * @c.y + @c.x * @a.y < @b.x * @a.y + @c.x * @b.y + @a.x * @c.y)
+
+  turn(@a, @b, @c) < 0
+}
+
+fn Triangle.face_up(self) -> Triangle {
+  if @is_turned_over() { Triangle { a: @a, b: @c, c: @b } } else { self }
+}
 
 pub fn Triangle.middle(self) -> Vector { (@a.in_mm() + @b.in_mm() + @c.in_mm()) * (1.0 / 3.0) }
 
@@ -58,11 +84,28 @@ fn Triangle.bounds(self) -> Box {
   }
 }
 
+// There's one weight for each corner of a triangle.
+pub spec data Weights { a: Int, b: Int, c: Int }
+
+// The point is the average of the corners, when they're given these weights.
+pub spec fn balances_at(shape: Triangle, weights: Weights, point: Point) -> Bool {
+  total = weights.a + weights.b + weights.c
+  weights.a >= 0
+    and weights.b >= 0
+    and weights.c >= 0
+    and total > 0
+    and total * point.x == weights.a * shape.a.x + weights.b * shape.b.x + weights.c * shape.c.x
+    and total * point.y == weights.a * shape.a.y + weights.b * shape.b.y + weights.c * shape.c.y
+}
+
 pub fn Triangle.contains(self, point: Point) -> Bool {
-  @bounds().contains(point)
-    and turn(@a, @b, point) >= 0
-    and turn(@b, @c, point) >= 0
-    and turn(@c, @a, point) >= 0
+  // A triangle is all the weighted averages of its corners, whichever way up it lies.
+  claim result == any weights: Weights { balances_at(self, weights, point) }
+
+  proof sides_decide(self, point)
+  if not @bounds().contains(point) { return false }
+  Triangle { a, b, c } = @face_up()
+  turn(a, b, point) >= 0 and turn(b, c, point) >= 0 and turn(c, a, point) >= 0
 }
 
 pub fn Triangle.touches(self, box: Box) -> Bool {
@@ -71,10 +114,9 @@ pub fn Triangle.touches(self, box: Box) -> Bool {
     if box.contains(point) and @contains(point) { result }
   }
 
-  @bounds().overlaps(box)
-    and box.reaches_right_of(@a, @b)
-    and box.reaches_right_of(@b, @c)
-    and box.reaches_right_of(@c, @a)
+  if not @bounds().overlaps(box) { return false }
+  Triangle { a, b, c } = @face_up()
+  box.reaches_right_of(a, b) and box.reaches_right_of(b, c) and box.reaches_right_of(c, a)
 }
 
 fn Box.reaches_right_of(self, from: Point, to: Point) -> Bool {
