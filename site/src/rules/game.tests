@@ -54,7 +54,7 @@ test "the torn patches are just those that have ever been under 0.10 mm" {
   expect was_thin.has(true) and was_thin.has(false)
 }
 
-// Reading and drawing both take it for granted that no patch has been turned over.
+// The drawings take it for granted that no patch has been turned over.
 fn is_flat_and_in_the_room(dough: Sheet) -> Bool {
   dough.patches.all(patch => {
     shape = patch.shape(dough.points)
@@ -63,18 +63,32 @@ fn is_flat_and_in_the_room(dough: Sheet) -> Bool {
   })
 }
 
-test "no five tosses fold the sheet or fling it out of the room" (
+fn stays_flat_and_in_the_room(recipe: Recipe, tosses: [Toss]) -> Bool {
+  var game = Game(recipe)
+  for toss in tosses {
+    _ = game.toss(toss)
+    while game.phase is :flying(_) {
+      if not is_flat_and_in_the_room(game.dough) { return false }
+      game.step()
+    }
+  }
+
+  is_flat_and_in_the_room(game.dough)
+}
+
+test "no five tosses fold the sheet or fling it out of the room, even for one step" (
   recipe: Recipe,
   tosses: [Toss; 5],
 ) {
   set_time_limit(120s)
-  expect is_flat_and_in_the_room(played(recipe, tosses).dough)
+  expect stays_flat_and_in_the_room(recipe, tosses)
 }
 
 test "nor do the wildest" {
+  set_time_limit(120s)
   recipe = each(Recipe.apple, Recipe.cheese, Recipe.cherry)
   toss = toss_of(100, each(0, 100), each(0, 50, 100), each(0, 135, 270))
-  expect is_flat_and_in_the_room(played(recipe, List.filled(5, toss)).dough)
+  expect stays_flat_and_in_the_room(recipe, List.filled(5, toss))
 }
 
 // The rules look for dough at a few dozen spots on a word. This looks at every millimeter.

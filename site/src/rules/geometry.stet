@@ -64,6 +64,8 @@ pub fn Triangle.middle(self) -> Vector { (@a.in_mm() + @b.in_mm() + @c.in_mm()) 
 pub data Box { left: Int, top: Int, right: Int, bottom: Int }
 
 pub fn Box.contains(self, point: Point) -> Bool {
+  claim result == not (point.x < @left or point.x > @right or point.y < @top or point.y > @bottom)
+
   @left <= point.x <= @right and @top <= point.y <= @bottom
 }
 

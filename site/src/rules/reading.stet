@@ -8,12 +8,10 @@ pub type Verdict = legible | torn | bare | thick
 pub fn verdict_on(word: Word, dough: Sheet) -> Verdict {
   claim (result == :legible) == can_be_read(word, dough)
 
-  // Nobody gets points for a word that has even a speck of itself in a hole or under thick dough.
+  // Nobody gets points for a word that has even a speck in a hole, or under thick or folded dough.
   claim every patch in dough.patches {
     every speck: Point {
-      if result == :legible
-          and word.box.contains(speck)
-          and (patch.is_torn or patch.is_too_thick(dough.points)) {
+      if result == :legible and word.box.contains(speck) and not is_clear(patch, dough) {
         not patch.shape(dough.points).contains(speck)
       }
     }
@@ -21,11 +19,14 @@ pub fn verdict_on(word: Word, dough: Sheet) -> Verdict {
 
   if dough.patches.any(patch => patch.is_torn and lies_on(patch, word, dough)) { return :torn }
   if not word.spots().all(spot => is_under_sheet(spot, dough)) { return :bare }
-  is_hidden = dough.patches.any(patch => {
-    patch.is_too_thick(dough.points) and lies_on(patch, word, dough)
-  })
-
+  is_hidden = dough.patches.any(patch => is_opaque(patch, dough) and lies_on(patch, word, dough))
   if is_hidden { :thick } else { :legible }
+}
+
+// A patch that's turned over is in a fold, where there's more than one layer. No toss is known to
+// make one, but the flight isn't proved not to.
+fn is_opaque(patch: Patch, dough: Sheet) -> Bool {
+  patch.is_too_thick(dough.points) or patch.shape(dough.points).is_turned_over()
 }
 
 fn lies_on(patch: Patch, word: Word, dough: Sheet) -> Bool {
@@ -36,15 +37,19 @@ fn is_under_sheet(spot: Point, dough: Sheet) -> Bool {
   dough.patches.any(patch => patch.shape(dough.points).contains(spot))
 }
 
-// The sheet covers the word, and all the dough that touches it is whole and thin enough.
+// The sheet covers the word, and all the dough that touches it is clear.
 pub spec fn can_be_read(word: Word, dough: Sheet) -> Bool {
   is_covered = every spot in word.spots() {
     any patch in dough.patches { patch.shape(dough.points).contains(spot) }
   }
 
   is_covered and every patch in dough.patches {
-    if patch.shape(dough.points).touches(word.box) {
-      not patch.is_torn and not patch.is_too_thick(dough.points)
-    }
+    if patch.shape(dough.points).touches(word.box) { is_clear(patch, dough) }
   }
+}
+
+// The patch is whole, face up and thinner than 0.30 mm.
+spec fn is_clear(patch: Patch, dough: Sheet) -> Bool {
+  shape = patch.shape(dough.points)
+  not patch.is_torn and not shape.is_turned_over() and 2 * patch.volume < 300 * shape.double_area()
 }

@@ -39,6 +39,16 @@ test "a word is lost if just one end of it is under bad dough, or under none" {
   expect verdict_on(word, strip([200])) == :bare
 }
 
+test "a word is lost under a fold, and under a hole that's been turned over" {
+  flat = strip([200])
+  fold = Patch { ..flat.patches[0], b: 1, c: 2 }
+  hole = Patch { ..fold, is_torn: true }
+  word = word_between(1, 2)
+  expect verdict_on(word, flat) == :legible
+  expect verdict_on(word, Sheet(flat.points, flat.patches + [fold])) == :thick
+  expect verdict_on(word, Sheet(flat.points, flat.patches + [hole])) == :torn
+}
+
 test "a word under many patches scores once" {
   expect score_of(strip([200, 200, 200, 200]), [word_between(1, 39)], four_squares).points() == 110
 }

@@ -11,14 +11,21 @@ pub const reading_limit = 300
 pub data Patch { a: Size, b: Size, c: Size, volume: Size, is_torn: Bool = false }
 
 pub fn Patch.shape(self, points: [Point]) -> Triangle {
+  claim points.get(@a) == result.a and points.get(@b) == result.b and points.get(@c) == result.c
+
   Triangle { a: points[@a], b: points[@b], c: points[@c] }
 }
 
 pub fn Patch.is_too_thin(self, points: [Point]) -> Bool {
+  // This writes out the posted 0.10 mm, so that a slip in the constant can't move it.
+  claim result == (2 * @volume < 100 * @shape(points).double_area())
+
   2 * Int(@volume) < tear_limit * @shape(points).double_area()
 }
 
 pub fn Patch.is_too_thick(self, points: [Point]) -> Bool {
+  claim result == (2 * @volume >= 300 * @shape(points).double_area())
+
   2 * Int(@volume) >= reading_limit * @shape(points).double_area()
 }
 
