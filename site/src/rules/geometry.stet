@@ -133,3 +133,55 @@ fn Box.reaches_right_of(self, from: Point, to: Point) -> Bool {
 
   turn(from, to, furthest_corner) >= 0
 }
+
+// A triangle is on the right of each of its sides.
+pub data Side { from: Point, to: Point }
+
+// A point that's in line with a side is on its right, and on its left too.
+pub spec fn Side.has_on_right(self, point: Point) -> Bool { exact_turn(@from, @to, point) >= 0 }
+
+pub fn Side.reversed(self) -> Side {
+  claim every point: Point { @has_on_right(point) or result.has_on_right(point) }
+
+  Side { from: @to, to: @from }
+}
+
+// Returns the sides that cut off some of the box.
+pub fn Triangle.sides_across(self, box: Box) -> List<Side> {
+  proved require @double_area() > 0
+  claim every point: Point {
+    if box.contains(point) and every side in result { side.has_on_right(point) } {
+      @contains(point)
+    }
+  }
+
+  Triangle { a, b, c } = @face_up()
+  prove every point: Point {
+    if exact_turn(a, b, point) >= 0
+        and exact_turn(b, c, point) >= 0
+        and exact_turn(c, a, point) >= 0 {
+      is_within_sides(a, b, c, point)
+    }
+  } by {
+    sides_enclose(a, b, c, point)
+  }
+
+  var sides = List<Side>()
+  if box.reaches_left_of(a, b) { sides.push(Side { from: a, to: b }) }
+  if box.reaches_left_of(b, c) { sides.push(Side { from: b, to: c }) }
+  if box.reaches_left_of(c, a) { sides.push(Side { from: c, to: a }) }
+  sides
+}
+
+fn Box.reaches_left_of(self, from: Point, to: Point) -> Bool {
+  claim every point: Point {
+    if @contains(point) and exact_turn(from, to, point) < 0 { result }
+  }
+
+  furthest_corner = Point {
+    x: if to.y > from.y { @right } else { @left },
+    y: if to.x > from.x { @top } else { @bottom },
+  }
+
+  turn(from, to, furthest_corner) < 0
+}

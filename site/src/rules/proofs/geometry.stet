@@ -117,3 +117,18 @@ spec fn weights_along(n: Int, a: Int, b: Int, c: Int) -> Weights {
   if min(a, b) <= n <= max(a, b) { return Weights { a: (b - n).abs(), b: (a - n).abs(), c: 0 } }
   Weights { a: (c - n).abs(), b: 0, c: (a - n).abs() }
 }
+
+// If a triangle has any area, its three sides keep a point within its bounds.
+proof fn sides_enclose(a: Point, b: Point, c: Point, point: Point) {
+  require exact_turn(a, b, c) > 0
+  require exact_turn(a, b, point) >= 0, exact_turn(b, c, point) >= 0, exact_turn(c, a, point) >= 0
+  claim is_within_sides(a, b, c, point)
+
+  weights = Weights {
+    a: exact_turn(b, c, point),
+    b: exact_turn(c, a, point),
+    c: exact_turn(a, b, point),
+  }
+
+  average_is_inside(Triangle { a, b, c }, weights, point)
+}
