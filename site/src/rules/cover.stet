@@ -1,14 +1,20 @@
-// Finds any gap that some triangles leave in a box, down to a single micron.
-import ./geometry { Box, Point, Side, Triangle }
+// Measures how much of a box some triangles cover, and finds any gap, down to a single micron.
+import ./geometry { Box, Point, Side, Triangle, microns_per_mm }
 
 pub spec fn is_under(point: Point, shapes: [Triangle]) -> Bool {
-  any shape in shapes { shape.contains(point) }
+  any shape in shapes { shape.holds(point) }
 }
 
 pub spec fn is_covered(box: Box, shapes: [Triangle]) -> Bool {
   every point: Point {
     if box.contains(point) { is_under(point, shapes) }
   }
+}
+
+pub fn is_bare(point: Point, shapes: [Triangle]) -> Bool {
+  claim result == not is_under(point, shapes)
+
+  not shapes.any(shape => shape.contains(point))
 }
 
 // Halves the box until each piece is plainly covered, or has a bare corner. In a mesh, the pieces
@@ -20,7 +26,7 @@ pub fn find_gap(box: Box, shapes: [Triangle]) -> Point? {
   corner = Point { x: box.left, y: box.top }
   if not box.contains(corner) { return none }
   near = shapes.filter(shape => shape.touches(box))
-  if not near.any(shape => shape.contains(corner)) { return corner }
+  if is_bare(corner, near) { return corner }
   if box.left == box.right and box.top == box.bottom { return none }
   if is_plainly_covered(box, near) { return none }
   (first, second) = halves(box)
@@ -59,4 +65,58 @@ fn halves(box: Box) -> (Box, Box) {
     middle = box.top + (box.bottom - box.top) / 2
     (Box { ..box, bottom: middle }, Box { ..box, top: middle + 1 })
   }
+}
+
+const sample_gap = 10 * microns_per_mm
+
+// Tries the middle of each square centimeter, and rounds down.
+pub fn percent_sampled(box: Box, shapes: [Triangle]) -> Int {
+  spec xs = sample_lines(box.left, box.right)
+  spec ys = sample_lines(box.top, box.bottom)
+  claim xs.size * ys.size > 0
+    and result == 100 * ys.sum(y => hits(xs, y, shapes)) / (xs.size * ys.size)
+  claim 0 <= result <= 100
+  claim if is_covered(box, shapes) { result == 100 }
+
+  (columns, rows) = (sample_lines(box.left, box.right), sample_lines(box.top, box.bottom))
+  var covered = 0
+  for done, y in rows {
+    invariant covered == rows[..done].sum(row => hits(columns, row, shapes))
+    invariant 0 <= covered <= columns.size * done
+    invariant if is_covered(box, shapes) { covered == columns.size * done }
+
+    covered += covered_in_row(Box { ..box, top: y, bottom: y }, columns, shapes)
+  }
+
+  100 * covered / (columns.size * rows.size)
+}
+
+spec fn hits(xs: [Int], y: Int, shapes: [Triangle]) -> Int {
+  xs.count(x => is_under(Point { x, y }, shapes))
+}
+
+fn covered_in_row(row: Box, columns: [Int], shapes: [Triangle]) -> Int {
+  proved require row.top == row.bottom, every x in columns { row.left <= x <= row.right }
+  claim result == hits(columns, row.top, shapes)
+  claim if is_covered(row, shapes) { result == columns.size }
+
+  near = shapes.filter(shape => shape.touches(row))
+  var covered = 0
+  for done, x in columns {
+    invariant covered == hits(columns[..done], row.top, shapes)
+
+    prove row.contains(Point { x, y: row.top })
+    prove is_under(Point { x, y: row.top }, near) == is_under(Point { x, y: row.top }, shapes)
+    if not is_bare(Point { x, y: row.top }, near) { covered += 1 }
+  }
+
+  covered
+}
+
+// Returns the middle of each whole centimeter.
+fn sample_lines(from: Int, to: Int) -> List<Int> {
+  claim result.size == (to - from) / 10_000
+  claim every i, line in result { line == from + 10_000 * i + 5_000 and from <= line <= to }
+
+  List.filled_by((to - from) / sample_gap, i => from + i * sample_gap + sample_gap / 2)
 }

@@ -23,6 +23,12 @@ test "every recipe can earn three stars" {
   expect played(recipe, perfect_tosses(recipe)).phase is :scored(score) and score.stars() == 3
 }
 
+test "a bare sliver at a corner of the table costs the third star" {
+  game = played(:apple, perfect_tosses(:apple)[..4] + [toss_of(50, 23, 5, 45)])
+  :scored(result) = game.phase else panic("the game isn't over")
+  expect (result.words_read(), result.percent_covered, result.stars()) == (27, 99, 2)
+}
+
 test "repeating a centered toss doesn't earn three stars" {
   toss = toss_of(50, each(50, 55, 60, 65, 70), 0, 90)
   expect played(:apple, List.filled(5, toss)).phase is :scored(score) and score.stars() < 3

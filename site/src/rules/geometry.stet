@@ -100,11 +100,15 @@ pub spec fn balances_at(shape: Triangle, weights: Weights, point: Point) -> Bool
     and total * point.y == weights.a * shape.a.y + weights.b * shape.b.y + weights.c * shape.c.y
 }
 
-pub fn Triangle.contains(self, point: Point) -> Bool {
-  // A triangle is all the weighted averages of its corners, whichever way up it lies.
-  claim result == any weights: Weights { balances_at(self, weights, point) }
+// A triangle is all the weighted averages of its corners, whichever way up it lies.
+pub spec fn Triangle.holds(self, point: Point) -> Bool {
+  opaque
+  any weights: Weights { balances_at(self, weights, point) }
+}
 
-  proof sides_decide(self, point)
+pub fn Triangle.contains(self, point: Point) -> Bool {
+  claim result == @holds(point)
+
   if not @bounds().contains(point) { return false }
   Triangle { a, b, c } = @face_up()
   turn(a, b, point) >= 0 and turn(b, c, point) >= 0 and turn(c, a, point) >= 0
@@ -113,7 +117,7 @@ pub fn Triangle.contains(self, point: Point) -> Bool {
 pub fn Triangle.touches(self, box: Box) -> Bool {
   // No overlap is too small to be noticed.
   claim every point: Point {
-    if box.contains(point) and @contains(point) { result }
+    if box.contains(point) and @holds(point) { result }
   }
 
   if not @bounds().overlaps(box) { return false }
@@ -123,7 +127,7 @@ pub fn Triangle.touches(self, box: Box) -> Bool {
 
 fn Box.reaches_right_of(self, from: Point, to: Point) -> Bool {
   claim every point: Point {
-    if @contains(point) and turn(from, to, point) >= 0 { result }
+    if @contains(point) and exact_turn(from, to, point) >= 0 { result }
   }
 
   furthest_corner = Point {
@@ -150,9 +154,7 @@ pub fn Side.reversed(self) -> Side {
 pub fn Triangle.sides_across(self, box: Box) -> List<Side> {
   proved require @double_area() > 0
   claim every point: Point {
-    if box.contains(point) and every side in result { side.has_on_right(point) } {
-      @contains(point)
-    }
+    if box.contains(point) and every side in result { side.has_on_right(point) } { @holds(point) }
   }
 
   Triangle { a, b, c } = @face_up()

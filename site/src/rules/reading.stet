@@ -12,7 +12,7 @@ pub fn verdict_on(word: Word, dough: Sheet) -> Verdict {
   claim every patch in dough.patches {
     every speck: Point {
       if result == :legible and word.box.contains(speck) and not is_clear(patch, dough) {
-        not patch.shape(dough.points).contains(speck)
+        not patch.shape(dough.points).holds(speck)
       }
     }
   }

@@ -1,5 +1,6 @@
 // What a sheet is worth, once it has been draped over the table.
-import ./geometry { Box, Point, microns_per_mm }
+import ./cover { find_gap, percent_sampled }
+import ./geometry { Box }
 import ./reading { Verdict, can_be_read, verdict_on }
 import ./recipe { Word }
 import ./sheet { Sheet }
@@ -35,19 +36,14 @@ pub fn Score.stars(self) -> Stars {
   if @percent_covered == 100 and @is_whole { 3 } else { 2 }
 }
 
-const sample_gap = 10 * microns_per_mm
-
-// Tries the middle of each square centimeter, and rounds down, so that 100 means all of them.
+// This is 100 just if no point of the table is bare. Otherwise it's the share of the square
+// centimeters whose middles are covered, rounded down, and at most 99.
 pub fn percent_covered(dough: Sheet, table_top: Box) -> Int {
-  whole = dough.unbroken().map(patch => patch.shape(dough.points))
-  var tried = 0, covered = 0
-  for y in table_top.top + sample_gap / 2..table_top.bottom by sample_gap {
-    in_row = whole.filter(shape => shape.touches(Box { ..table_top, top: y, bottom: y }))
-    for x in table_top.left + sample_gap / 2..table_top.right by sample_gap {
-      tried += 1
-      if in_row.any(shape => shape.contains(Point { x, y })) { covered += 1 }
-    }
-  }
+  claim (result == 100) == dough.covers(table_top)
+  claim 0 <= result <= 100
+  claim result == 100 or result == min(percent_sampled(table_top, dough.whole_shapes()), 99)
 
-  if covered == tried { 100 } else { 100 * covered / tried }
+  whole = dough.whole_shapes()
+  sampled = percent_sampled(table_top, whole)
+  if sampled == 100 and find_gap(table_top, whole) is not none { 99 } else { sampled }
 }

@@ -1,3 +1,4 @@
+import ./geometry { Point }
 import ./sheet { Patch }
 
 const side = 100_000
@@ -51,6 +52,14 @@ test "a word is lost under a fold, and under a hole that's been turned over" {
 
 test "a word under many patches scores once" {
   expect score_of(strip([200, 200, 200, 200]), [word_between(1, 39)], four_squares).points() == 110
+}
+
+test "the share of the table rounds down, and one bare micron keeps it from 100" {
+  dough = strip([200, 200, 200, 200])
+  expect percent_covered(dough, four_squares) == 100
+  expect percent_covered(dough, Box { ..four_squares, right: 4 * side + 1 }) == 99
+  expect percent_covered(dough, Box { ..four_squares, right: 6 * side }) == 66
+  expect percent_covered(strip([50, 50, 50, 50]), four_squares) == 0
 }
 
 test "a star is for half the words, two for all, and three for a covered table with no tears" {

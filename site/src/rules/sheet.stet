@@ -1,6 +1,7 @@
 // A sheet of dough is a mesh of triangular patches. No thickness is stored: a patch has a fixed
 // volume, so it gets thinner just as fast as it gets larger.
-import ./geometry { Point, Triangle }
+import ./cover { is_under }
+import ./geometry { Box, Point, Triangle }
 
 // These are the posted limits, in microns.
 pub const tear_limit = 100
@@ -61,6 +62,24 @@ pub fn Sheet.volume(self) -> Int { @patches.sum(patch => Int(patch.volume)) }
 pub fn Sheet.torn_count(self) -> Int { @patches.count(patch => patch.is_torn) }
 
 pub fn Sheet.unbroken(self) -> List<Patch> { @patches.filter(patch => not patch.is_torn) }
+
+// Returns where the unbroken patches lie.
+pub fn Sheet.whole_shapes(self) -> List<Triangle> {
+  claim every point: Point { is_under(point, result) == @lies_over(point) }
+
+  @unbroken().map(patch => patch.shape(@points))
+}
+
+pub spec fn Sheet.lies_over(self, point: Point) -> Bool {
+  any patch in @patches { not patch.is_torn and patch.shape(@points).holds(point) }
+}
+
+// Every point of the box is under unbroken dough.
+pub spec fn Sheet.covers(self, box: Box) -> Bool {
+  every point: Point {
+    if box.contains(point) { @lies_over(point) }
+  }
+}
 
 // Moves every point. This is the only way in which a sheet changes.
 pub fn Sheet.stretch(edit self, take points: List<Point>) {

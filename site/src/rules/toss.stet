@@ -29,7 +29,7 @@ pub fn Grip.direction(self) -> Vector { heading(F64(@bearing - 90).to_radians())
 // A grip that falls in a hole slides to the nearest dough.
 pub fn Grip.place_on(self, dough: Sheet) -> Vector {
   wanted = @direction() * (share(@reach) * full_reach(dough, @direction()))
-  shapes = dough.unbroken().map(patch => patch.shape(dough.points))
+  shapes = dough.whole_shapes()
   point = Point.nearest(wanted)
   if shapes.any(shape => shape.contains(point)) { return wanted }
   shapes.map(shape => shape.middle()).min_by(middle => (middle - wanted).length()) else wanted

@@ -26,8 +26,10 @@ spec fn is_inside(shape: Triangle, point: Point) -> Bool {
 }
 
 proof fn sides_decide(shape: Triangle, point: Point) {
-  claim is_inside(shape, point) == any weights: Weights { balances_at(shape, weights, point) }
+  about shape.holds(point)
+  claim is_inside(shape, point) == shape.holds(point)
 
+  unfold shape.holds(point)
   prove every weights: Weights {
     if balances_at(shape, weights, point) { is_inside(shape, point) }
   } by {
