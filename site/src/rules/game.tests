@@ -97,7 +97,6 @@ test "nor do the wildest" {
   expect stays_flat_and_in_the_room(recipe, List.filled(5, toss))
 }
 
-// The rules look for dough at a few dozen spots on a word. This looks at every millimeter.
 test "a word that scores at the rim of the sheet is covered all the way round" {
   game = played(:cheese, List.filled(5, toss_of(60, each(45, 50, 55), 20, each(0, 130))))
   :scored(result) = game.phase else panic("the game isn't over")

@@ -1,4 +1,5 @@
 // Decides which words can be read through a sheet that's lying on the table.
+import ./cover { find_gap }
 import ./geometry { Point }
 import ./recipe { Word }
 import ./sheet { Patch, Sheet }
@@ -18,7 +19,7 @@ pub fn verdict_on(word: Word, dough: Sheet) -> Verdict {
   }
 
   if dough.patches.any(patch => patch.is_torn and lies_on(patch, word, dough)) { return :torn }
-  if not word.spots().all(spot => is_under_sheet(spot, dough)) { return :bare }
+  if find_gap(word.box, dough.whole_shapes()) is not none { return :bare }
   is_hidden = dough.patches.any(patch => is_opaque(patch, dough) and lies_on(patch, word, dough))
   if is_hidden { :thick } else { :legible }
 }
@@ -33,17 +34,9 @@ fn lies_on(patch: Patch, word: Word, dough: Sheet) -> Bool {
   patch.shape(dough.points).touches(word.box)
 }
 
-fn is_under_sheet(spot: Point, dough: Sheet) -> Bool {
-  dough.patches.any(patch => patch.shape(dough.points).contains(spot))
-}
-
 // The sheet covers the word, and all the dough that touches it is clear.
 pub spec fn can_be_read(word: Word, dough: Sheet) -> Bool {
-  is_covered = every spot in word.spots() {
-    any patch in dough.patches { patch.shape(dough.points).contains(spot) }
-  }
-
-  is_covered and every patch in dough.patches {
+  dough.covers(word.box) and every patch in dough.patches {
     if patch.shape(dough.points).touches(word.box) { is_clear(patch, dough) }
   }
 }

@@ -1,5 +1,5 @@
 // Each recipe has its own ball of dough, and is printed on the cloth of its own table.
-import ./geometry { Box, Point, microns_per_mm }
+import ./geometry { Box, microns_per_mm }
 import ./rolling { Ball }
 
 // The table's width and depth are in millimeters.
@@ -95,13 +95,4 @@ table letter_width(letter: u8) -> Int {
   'm' or 'w'                      => 78
   'A'..='Z'                       => 66
   else                            => 54
-}
-
-// Returns spots along the top, the middle and the bottom of the word, from one end to the other.
-pub fn Word.spots(self) -> List<Point> {
-  gaps = 2 * @text.size
-  heights = [@box.top, (@box.top + @box.bottom) / 2, @box.bottom]
-  heights.flat_map(y => {
-    List.filled_by(gaps + 1, i => Point { x: @box.left + (@box.right - @box.left) * i / gaps, y })
-  })
 }

@@ -40,6 +40,16 @@ test "a word is lost if just one end of it is under bad dough, or under none" {
   expect verdict_on(word, strip([200])) == :bare
 }
 
+test "a word is lost to a slit that's one micron wide" {
+  square = strip([200])
+  beside = square.points.map(point => Point { ..point, x: point.x + side + 2 })
+  others =
+    square.patches.map(patch => Patch { ..patch, a: patch.a + 4, b: patch.b + 4, c: patch.c + 4 })
+  dough = Sheet(square.points + beside, square.patches + others)
+  expect verdict_on(word_between(2, 13), dough) == :bare
+  expect verdict_on(word_between(11, 13), dough) == :legible
+}
+
 test "a word is lost under a fold, and under a hole that's been turned over" {
   flat = strip([200])
   fold = Patch { ..flat.patches[0], b: 1, c: 2 }
