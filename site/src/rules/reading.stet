@@ -9,6 +9,12 @@ pub type Verdict = legible | torn | bare | thick
 pub fn verdict_on(word: Word, dough: Sheet) -> Verdict {
   claim (result == :legible) == can_be_read(word, dough)
 
+  // The reason that's given for a lost word is true.
+  claim (result == :torn) == any patch in dough.patches {
+    patch.is_torn and patch.shape(dough.points).touches(word.box)
+  }
+  claim result == :torn or (result == :bare) == not dough.covers(word.box)
+
   // Nobody gets points for a word that has even a speck in a hole, or under thick or folded dough.
   claim every patch in dough.patches {
     every speck: Point {

@@ -11,15 +11,30 @@ pub const points_per_word = 10
 pub data Score { verdicts: List<Verdict>, percent_covered: Int, is_whole: Bool }
 
 pub fn score_of(dough: Sheet, words: [Word], table_top: Box) -> Score {
+  claim result.verdicts.size == words.size
+  claim every i, word in words { result.verdicts[i] == verdict_on(word, dough) }
+  claim result.percent_covered == percent_covered(dough, table_top)
+  claim result.is_whole == every patch in dough.patches { not patch.is_torn }
+
   // Each word is worth ten points once, however many patches lie on it, and only if it's legible.
   spec legible = words.count(word => verdict_on(word, dough) == :legible)
   claim result.points() == 10 * legible + result.percent_covered
+  claim 0 <= result.points() <= result.most_points()
+
+  // Three stars are for a flawless sheet, and a flawless sheet gets them.
+  claim (result.stars() == 3) == is_flawless(dough, words, table_top)
 
   Score {
     verdicts: words.map(word => verdict_on(word, dough)),
     percent_covered: percent_covered(dough, table_top),
     is_whole: dough.torn_count() == 0,
   }
+}
+
+spec fn is_flawless(dough: Sheet, words: [Word], table_top: Box) -> Bool {
+  dough.covers(table_top)
+    and (every patch in dough.patches { not patch.is_torn })
+    and every word in words { can_be_read(word, dough) }
 }
 
 pub fn Score.words_read(self) -> Int { @verdicts.count(verdict => verdict == :legible) }
@@ -31,6 +46,11 @@ pub fn Score.most_points(self) -> Int { @verdicts.size * points_per_word + 100 }
 pub type Stars = Int where 0 <= it <= 3
 
 pub fn Score.stars(self) -> Stars {
+  spec is_all_read = every verdict in @verdicts { verdict == :legible }
+  claim (result >= 1) == (2 * @verdicts.count(verdict => verdict == :legible) >= @verdicts.size)
+  claim (result >= 2) == is_all_read
+  claim (result == 3) == (is_all_read and @percent_covered == 100 and @is_whole)
+
   if 2 * @words_read() < @verdicts.size { return 0 }
   if @words_read() < @verdicts.size { return 1 }
   if @percent_covered == 100 and @is_whole { 3 } else { 2 }

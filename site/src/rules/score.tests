@@ -33,6 +33,12 @@ test "only the word under thin, whole dough scores" {
   expect score.points() == 60
 }
 
+test "the verdicts are in the order of the words" {
+  words = [word_between(32, 38), word_between(12, 18), word_between(2, 8), word_between(22, 28)]
+  score = score_of(strip([299, 300, 99]), words, four_squares)
+  expect score.verdicts == [:bare, :thick, :legible, :torn]
+}
+
 test "a word is lost if just one end of it is under bad dough, or under none" {
   word = word_between(2, 11)
   expect verdict_on(word, strip([200, 400])) == :thick
