@@ -17,8 +17,7 @@ pub fn is_bare(point: Point, shapes: [Triangle]) -> Bool {
   not shapes.any(shape => shape.contains(point))
 }
 
-// Halves the box until each piece is plainly covered, or has a bare corner. In a mesh, the pieces
-// only get small round the points where patches meet.
+// Cuts the box up until each piece is plainly covered, or has a bare corner.
 pub fn find_gap(box: Box, shapes: [Triangle]) -> Point? {
   claim if result is some(gap) { box.contains(gap) and not is_under(gap, shapes) }
   claim (result is none) == is_covered(box, shapes)
@@ -28,42 +27,80 @@ pub fn find_gap(box: Box, shapes: [Triangle]) -> Point? {
   near = shapes.filter(shape => shape.touches(box))
   if is_bare(corner, near) { return corner }
   if box.left == box.right and box.top == box.bottom { return none }
-  if is_plainly_covered(box, near) { return none }
-  (first, second) = halves(box)
+
+  // Halving a crowded box keeps the two pieces about the same size.
+  is_crowded = near.size > 24
+  pieces = if is_crowded { halves(box) } else { cut_at_corner(box, near) }
+  if pieces is none and is_plainly_covered(box, near) { return none }
+  (first, second) = pieces else halves(box)
   if find_gap(first, near) is some(gap) { return gap }
   find_gap(second, near)
 }
 
-// Looks for one triangle that holds the whole box, or two that hold it on either side of a seam.
+// Works across the box from seam to seam. That seldom succeeds if triangles meet at a point in it.
 fn is_plainly_covered(box: Box, shapes: [Triangle]) -> Bool {
   claim if result { is_covered(box, shapes) }
 
   var seams = List<Side>()
-  for shape in shapes {
-    invariant every seam in seams {
-      every point: Point {
-        if box.contains(point) and seam.has_on_right(point) { is_under(point, shapes) }
-      }
+  loop {
+    invariant every seam in seams { is_covered_right_of(seam, box, shapes) }
+
+    known = seams.size
+    for shape in shapes {
+      invariant every seam in seams { is_covered_right_of(seam, box, shapes) }
+
+      if shape.double_area() == 0 { continue }
+      open = shape.sides_across(box).filter(side => not seams.has(side.reversed()))
+      if open.is_empty() { return true }
+      if open is [seam] and not seams.has(seam) { seams.push(seam) }
     }
 
-    if shape.double_area() == 0 { continue }
-    sides = shape.sides_across(box)
-    if sides.is_empty() { return true }
-    [seam] = sides else continue
-    if seams.has(seam.reversed()) { return true }
-    seams.push(seam)
+    if seams.size == known { return false }
+  }
+}
+
+spec fn is_covered_right_of(seam: Side, box: Box, shapes: [Triangle]) -> Bool {
+  every point: Point {
+    if box.contains(point) and seam.has_on_right(point) { is_under(point, shapes) }
+  }
+}
+
+// Cuts through a triangle's corner, which takes far fewer cuts than closing in on it by halves.
+fn cut_at_corner(box: Box, shapes: [Triangle]) -> (Box, Box)? {
+  claim if result is some((first, second)) { is_made_of(box, first, second) }
+
+  for shape in shapes {
+    for at in [shape.a, shape.b, shape.c] {
+      if not box.contains(at) { continue }
+      if box.left < at.x < box.right {
+        return (Box { ..box, right: at.x }, Box { ..box, left: at.x })
+      }
+
+      if box.top < at.y < box.bottom {
+        return (Box { ..box, bottom: at.y }, Box { ..box, top: at.y })
+      }
+    }
   }
 
-  false
+  none
 }
 
 fn halves(box: Box) -> (Box, Box) {
+  proved require box.left <= box.right, box.top <= box.bottom
+  claim is_made_of(box, result.0, result.1)
+
   if box.right - box.left > box.bottom - box.top {
     middle = box.left + (box.right - box.left) / 2
     (Box { ..box, right: middle }, Box { ..box, left: middle + 1 })
   } else {
     middle = box.top + (box.bottom - box.top) / 2
     (Box { ..box, bottom: middle }, Box { ..box, top: middle + 1 })
+  }
+}
+
+spec fn is_made_of(box: Box, first: Box, second: Box) -> Bool {
+  every point: Point {
+    box.contains(point) == (first.contains(point) or second.contains(point))
   }
 }
 

@@ -13,6 +13,7 @@ pub fn verdict_on(word: Word, dough: Sheet) -> Verdict {
   claim (result == :torn) == any patch in dough.patches {
     patch.is_torn and patch.shape(dough.points).touches(word.box)
   }
+
   claim result == :torn or (result == :bare) == not dough.covers(word.box)
 
   // Nobody gets points for a word that has even a speck in a hole, or under thick or folded dough.
