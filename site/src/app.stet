@@ -6,7 +6,19 @@ import ./gauge { Gauge }
 import ./header { Header }
 import ./play
 import ./results { Results }
+import ./session
 import ./stage { Stage }
+
+// Nothing else starts a new game, and one that's half played goes only if the player agrees.
+claim never uses session.restart except [header.start_over, results.play_again]
+
+claim before session.restart(_) {
+  session.is_half_played returned false or dialog.confirm returned true
+}
+
+// Only the button or the end of a drag uses up a toss, and only its flight stretches the dough.
+claim never uses session.throw except [controls.TossButton, play.finish_drag]
+claim never uses session.step except [play.fly]
 
 view Page() {
   <main class="light" on.keydown.escape={play.cancel_drag()}>
@@ -14,12 +26,12 @@ view Page() {
     <div class="scene">
       <Stage/>
       <p class="advice">
-        <b>"Oma"</b><span role="status">{advice_on(play.current, play.has_just_torn)}</span>
+        <b>"Oma"</b><span role="status">{advice_on(session.current, play.has_just_torn)}</span>
       </p>
     </div>
     <div class="panel">
-      if play.current.phase is :scored(result) {
-        <Results recipe={play.current.recipe} result={result}/>
+      if session.current.phase is :scored(result) {
+        <Results recipe={session.current.recipe} result={result}/>
       } else {
         <Controls/>
       }

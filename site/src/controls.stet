@@ -2,6 +2,7 @@
 import ./play
 import ./rules/game { tosses_per_game }
 import ./rules/toss { Bearing, Grip, Percent, Toss }
+import ./session
 import ./wording
 
 pub view Controls() {
@@ -28,29 +29,28 @@ pub view Controls() {
       on.slide={play.set_grip(Grip { ..play.aim.grip, reach: value })}
     />
     <SideSlider bearing={aim.grip.bearing}/>
-    // A disabled button would lose the focus at every toss.
-    <button
-      id="toss"
-      class="primary big"
-      aria-disabled={play.is_flying}
-      on.click={play.toss_dough()}
-    >
-      if play.is_flying {
-        "In the air…"
-      } else if play.current.is_last_toss_next() {
-        "Toss onto the table"
-      } else {
-        "Toss"
-      }
-    </button>
+    <TossButton/>
   </section>
+}
+
+view TossButton() {
+  // A disabled button would lose the focus at every toss.
+  <button id="toss" class="primary big" aria-disabled={play.is_flying} on.click={play.toss_dough()}>
+    if play.is_flying {
+      "In the air…"
+    } else if session.current.is_last_toss_next() {
+      "Toss onto the table"
+    } else {
+      "Toss"
+    }
+  </button>
 }
 
 view TossCount() {
   <div class="toss-count">
     <h2>"Toss {play.toss_number} of {tosses_per_game}"</h2>
     for number in 1..=tosses_per_game {
-      <span class="ball" class.used={number <= play.current.tosses_made}></span>
+      <span class="ball" class.used={number <= session.current.tosses_made}></span>
     }
   </div>
 }

@@ -5,6 +5,7 @@ import ./rules/flight { Flight }
 import ./rules/geometry { Vector }
 import ./rules/outline { trace_loops }
 import ./rules/toss { Toss }
+import ./session
 
 // The work is spread over a few frames, so that the sliders stay quick.
 const steps_per_frame = 24
@@ -12,7 +13,11 @@ const steps_per_frame = 24
 pub var rim: List<Vector> = []
 
 task follow_aim {
-  restart on play.is_aiming, play.toss_number, play.current.recipe
+  restart on play.is_aiming, play.toss_number, session.current.recipe
+
+  claim never uses session.restart
+  claim never uses session.throw
+  claim never uses session.step
 
   @rim = []
   while play.is_aiming {
@@ -23,7 +28,7 @@ task follow_aim {
 }
 
 fn rim_after(toss: Toss) -> List<Vector> {
-  var dough = copy play.current.dough
+  var dough = copy session.current.dough
 
   // The points are numbered from the middle outward.
   loops = trace_loops(dough.unbroken(), dough.points.size)

@@ -1,24 +1,26 @@
 // Posts the two limits, and shows how the dough stands between them.
 import ./drawing/thickness_map { shade_of }
-import ./play
 import ./rules/rolling { volume_per_gram }
 import ./rules/sheet { reading_limit, tear_limit }
 import ./rules/survey { Survey, band_of }
+import ./session
 import ./wording { centimeters, millimeters }
 
 pub var shows_map = false
 
 pub view Gauge() {
-  live measured = Survey(play.current.dough)
+  live measured = Survey(session.current.dough)
 
   <section class="gauge" aria-label="The dough">
     <Histogram measured={@measured}/>
     <dl class="facts">
       <div><dt>"Thickness"</dt><dd>{thickness_range(@measured)}</dd></div>
       <div><dt>"Sheet"</dt><dd>{centimeters(@measured.size_mm)}</dd></div>
-      <div><dt>"Dough"</dt><dd>"{play.current.dough.volume() / volume_per_gram} g"</dd></div>
-      <div><dt>"Torn patches"</dt><dd>"{play.current.dough.torn_count()}"</dd></div>
-      <div><dt>"Table"</dt><dd>{centimeters(play.current.recipe.table_top().size_mm())}</dd></div>
+      <div><dt>"Dough"</dt><dd>"{session.current.dough.volume() / volume_per_gram} g"</dd></div>
+      <div><dt>"Torn patches"</dt><dd>"{session.current.dough.torn_count()}"</dd></div>
+      <div>
+        <dt>"Table"</dt><dd>{centimeters(session.current.recipe.table_top().size_mm())}</dd>
+      </div>
     </dl>
     <label>
       <input type="checkbox" role="switch" checked={edit @shows_map}/>"Color the dough by thickness"

@@ -6,12 +6,13 @@ import ./help { Help }
 import ./play
 import ./results { StarRow }
 import ./rules/recipe { Recipe }
+import ./session
 import ./sound
 
 action start_over(recipe: Recipe) {
   skip if running
 
-  if play.current.tosses_made > 0 and play.current.phase is not :scored(_) {
+  if session.is_half_played() {
     is_sure =
       await dialog.confirm("Throw this sheet away?", accept: "Throw it away", decline: "Keep it")
     if not is_sure { return }
@@ -32,7 +33,7 @@ pub view Header() {
       <div class="segmented recipes" role="group" aria-label="Recipe">
         for choice in Recipe.all { <RecipeButton choice={choice}/> }
       </div>
-      <Tool label="Start over" on.click={start_over(play.current.recipe)}>
+      <Tool label="Start over" on.click={start_over(session.current.recipe)}>
         <Icon name={icons.rotate_ccw}/>
       </Tool>
       <Tool label={if sound.is_muted { "Unmute" } else { "Mute" }} on.click={sound.toggle()}>
@@ -51,7 +52,7 @@ view Tool(label: Str, children: view(), ...button) {
 }
 
 view RecipeButton(choice: Recipe) {
-  is_chosen = choice == play.current.recipe
+  is_chosen = choice == session.current.recipe
 
   <button
     id="recipe-{choice.name}"

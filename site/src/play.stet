@@ -1,17 +1,16 @@
-// The game that's being played, and the toss that's being aimed.
+// The toss that's being aimed, and the tasks that fly it and read out the score.
 import ./bests
 import ./drawing/pose { Pose, held_height }
 import ./rules/flight { step_seconds }
-import ./rules/game { Game }
 import ./rules/geometry { Vector }
 import ./rules/recipe { Recipe }
 import ./rules/swipe { Swipe }
 import ./rules/toss { Grip, Toss, is_within_reach, share }
+import ./session
 import ./sound
 
 const first_aim = Toss { lift: 40, spin: 45 }
 
-pub var current = Game(:apple)
 pub var aim = first_aim
 pub var drag: Swipe? = none
 var seconds_since_step = 0.0
@@ -21,42 +20,54 @@ var is_calm = false
 // The words are marked on the table one at a time, as if someone were reading them out.
 pub var words_marked = 0
 
-pub live is_flying = @current.phase is :flying(_)
-pub live is_aiming = @current.phase is :aiming
-pub live has_just_torn = @current.dough.torn_count() > @torn_before_toss
-pub live toss_number = @current.tosses_made + if @is_aiming { 1 } else { 0 }
+pub live is_flying = session.current.phase is :flying(_)
+pub live is_aiming = session.current.phase is :aiming
+pub live has_just_torn = session.current.dough.torn_count() > @torn_before_toss
+pub live toss_number = session.current.tosses_made + if @is_aiming { 1 } else { 0 }
 
 pub live current_pose =
-  Pose(@current, @aim, seconds_since_step: @seconds_since_step, is_calm: @is_calm)
+  Pose(session.current, @aim, seconds_since_step: @seconds_since_step, is_calm: @is_calm)
 
 pub fn start(recipe: Recipe) {
-  @current = Game(recipe)
+  session.restart(recipe)
   @aim = first_aim
   @drag = none
   @words_marked = 0
 }
 
-pub fn set_aim(toss: Toss) { @aim = toss }
+pub fn set_aim(toss: Toss) {
+  claim identical(session.current, old session.current)
 
-pub fn set_grip(grip: Grip) { @aim.grip = grip }
+  @aim = toss
+}
+
+pub fn set_grip(grip: Grip) {
+  claim identical(session.current, old session.current)
+
+  @aim.grip = grip
+}
 
 pub fn toss_dough() {
   @drag = none
-  if not @current.toss(@aim) { return }
-  @torn_before_toss = @current.dough.torn_count()
+  if not session.throw(@aim) { return }
+  @torn_before_toss = session.current.dough.torn_count()
   @is_calm = Window.matches_media("(prefers-reduced-motion: reduce)")
   sound.whoosh(@aim.seconds_aloft(), share(@aim.spin))
 }
 
 pub fn begin_drag(pointer: Int, spot: Vector) {
+  claim identical(session.current, old session.current)
+
   if not @is_aiming or (@drag is some(other) and other.pointer != pointer) { return }
   place = @current_pose.camera().unproject(spot, held_height)
-  if not is_within_reach(place, @current.dough) { return }
-  @aim.grip = Grip.nearest(place, @current.dough)
+  if not is_within_reach(place, session.current.dough) { return }
+  @aim.grip = Grip.nearest(place, session.current.dough)
   @drag = Swipe { pointer, from: spot, to: spot, aim: @aim }
 }
 
 pub fn move_drag(pointer: Int, spot: Vector) {
+  claim identical(session.current, old session.current)
+
   if edit @drag is some(held) and held.pointer == pointer {
     held.to = spot
     @aim = held.toss() else held.aim
@@ -70,6 +81,8 @@ pub fn finish_drag(pointer: Int) {
 }
 
 pub fn cancel_drag() {
+  claim identical(session.current, old session.current)
+
   if @drag.take() is some(held) { @aim = held.aim }
 }
 
@@ -91,7 +104,7 @@ fn advance(seconds: F64) {
   @seconds_since_step += seconds
   while @seconds_since_step >= step_seconds {
     @seconds_since_step -= step_seconds
-    @current.step()
+    session.step()
   }
 
   if was_aloft and @current_pose.progress() == 1.0 { sound.flop() }
@@ -99,10 +112,10 @@ fn advance(seconds: F64) {
 }
 
 task finish_game {
-  run while @current.phase is :scored(_)
+  run while session.current.phase is :scored(_)
 
-  :scored(result) = @current.phase else return
-  bests.record(@current.recipe, result)
+  :scored(result) = session.current.phase else return
+  bests.record(session.current.recipe, result)
   for verdict in result.verdicts {
     await sleep(70ms)
     @words_marked += 1

@@ -4,9 +4,11 @@ import ./bests
 import ./play
 import ./rules/recipe { Recipe }
 import ./rules/score { Score, Stars, points_per_word }
+import ./session
 import ./wording
 
 fn play_again(recipe: Recipe) {
+  if session.is_half_played() { return }
   play.start(recipe)
   Window.focus("toss")
 }

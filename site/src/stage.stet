@@ -7,13 +7,14 @@ import ./forecast
 import ./gauge
 import ./play
 import ./rules/geometry { Vector }
+import ./session
 
 const most_pixels_across = 1800
 
 var pixels_across = 1000
 
 live shown = Scene {
-  game: play.current,
+  game: session.current,
   pose: play.current_pose,
   forecast: forecast.rim,
   drag: play.drag,
@@ -48,7 +49,7 @@ pub view Stage() {
     width={@pixels_across}
     height={@pixels_across * 3 / 4}
     role="img"
-    aria-label="A sheet of dough, over a cloth that's printed with the recipe for {play.current.recipe.title}"
+    aria-label="A sheet of dough, over a cloth that's printed with the recipe for {session.current.recipe.title}"
     class.aiming={play.is_aiming}
     on.pointerdown={if event.button == 0 { play.begin_drag(event.id, spot_of(event)) }}
     on.pointermove={play.move_drag(event.id, spot_of(event))}

@@ -1,0 +1,36 @@
+// The game that's being played. No other file can change it, so these are all the ways that it does
+// change, and the claims in app.stet say who may use each one.
+import ./rules/game { Game, carries_on }
+import ./rules/recipe { Recipe }
+import ./rules/sheet { is_one_stretch }
+import ./rules/toss { Toss }
+
+pub var current = Game(:apple)
+
+pub fn restart(recipe: Recipe) {
+  claim @current.recipe == recipe and @current.tosses_made == 0
+
+  @current = Game(recipe)
+}
+
+// Returns false if the dough isn't in the player's hands.
+pub fn throw(aim: Toss) -> Bool {
+  claim carries_on(old @current, @current) and identical(@current.dough, old @current.dough)
+  claim result == (old @current.phase is :aiming)
+  claim @current.tosses_made == old @current.tosses_made + if result { 1 } else { 0 }
+
+  @current.toss(aim)
+}
+
+pub fn step() {
+  claim carries_on(old @current, @current) and is_one_stretch(old @current.dough, @current.dough)
+  claim @current.tosses_made == old @current.tosses_made
+
+  @current.step()
+}
+
+pub fn is_half_played() -> Bool {
+  claim result == (@current.phase is :flying(_) or 1 <= @current.tosses_made <= 4)
+
+  @current.tosses_made > 0 and @current.phase is not :scored(_)
+}
