@@ -8,6 +8,8 @@ import ./play
 import ./results { Results }
 import ./session
 import ./stage { Stage }
+import ./bests
+import ./sound
 
 // Nothing else starts a new game, and one that's half played goes only if the player agrees.
 claim never uses session.restart except [header.start_over, results.play_again]
@@ -19,6 +21,10 @@ claim before session.restart(_) {
 // Only the button or the end of a drag uses up a toss, and only its flight stretches the dough.
 claim never uses session.throw except [controls.TossButton, play.finish_drag]
 claim never uses session.step except [play.fly]
+
+// A best is saved only for a finished game, and nothing but the mute button saves anything else.
+claim never uses bests.record except [play.finish_game]
+claim never uses Storage.set except [bests.record, sound.toggle]
 
 view Page() {
   <main class="light" on.keydown.escape={play.cancel_drag()}>

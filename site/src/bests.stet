@@ -11,14 +11,30 @@ Best is Json
 data Bests { by_recipe: Map<Text, Best> = Map() }
 Bests is Json
 
+fn Bests.of_recipe(self, recipe: Recipe) -> Best { @by_recipe.get(recipe.name) else Best {} }
+
+fn Bests.raise(edit self, recipe: Recipe, earned: Best) {
+  spec before = old @of_recipe(recipe)
+  claim @of_recipe(recipe).points == max(before.points, earned.points)
+  claim @of_recipe(recipe).stars == max(before.stars, earned.stars)
+  claim every other: Recipe {
+    other == recipe or @of_recipe(other) == (old self).of_recipe(other)
+  }
+
+  // No best is lost or goes down, even one for a recipe that this version doesn't have.
+  claim every name, was in old @by_recipe {
+    @by_recipe.get(name) is some(now) and now.points >= was.points and now.stars >= was.stars
+  }
+
+  edit best = @by_recipe.get_or_insert(recipe.name, Best {})
+  best = Best { points: max(best.points, earned.points), stars: max(best.stars, earned.stars) }
+}
+
 live saved = storage.slot("bests", Bests {})
 
-pub fn best_for(recipe: Recipe) -> Best { @saved.value.by_recipe.get(recipe.name) else Best {} }
+pub fn best_for(recipe: Recipe) -> Best { @saved.value.of_recipe(recipe) }
 
 pub fn record(recipe: Recipe, result: Score) {
-  (points, stars) = (result.points(), result.stars())
-  @saved.change(it => {
-    edit best = it.by_recipe.get_or_insert(recipe.name, Best {})
-    best = Best { points: max(best.points, points), stars: max(best.stars, stars) }
-  })
+  earned = Best { points: result.points(), stars: result.stars() }
+  @saved.change(it => it.raise(recipe, earned))
 }

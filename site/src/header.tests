@@ -1,6 +1,6 @@
-import test_tabs { BrowserTab, css }
+import test_tabs { BrowserTab, css, wait }
 import ./rules/plays { perfect_tosses, toss_of }
-import ./steps { make_tosses, open_game }
+import ./steps { make_tosses, open_game, set_sliders }
 
 with test_tabs
 
@@ -33,6 +33,26 @@ test "a recipe's best outlasts a reload and a worse game" {
   expect stars(tab) == [0, 3, 0] and tab.is_visible("Your best is 380, out of 380.")
   tab.click("Next recipe")
   expect tab.attribute(css("#recipe-cherry"), "aria-pressed") == "true"
+}
+
+test "two tabs that finish together keep each other's bests" {
+  set_time_limit(240s)
+  still = toss_of(0, 0, 0, 90)
+  (apple, cheese) = (open_game(), open_game())
+
+  // The apple game will beat these points, but not the star.
+  apple.store(:local, "bests", `{"by_recipe": {"apple": {"points": 20, "stars": 1}}}`)
+  cheese.click(css("#recipe-cheese"))
+  for tab in [apple, cheese] { set_sliders(tab, still) }
+  for _ in 0..5 {
+    for tab in [apple, cheese] { tab.click(css("#toss")) }
+    wait(4s)
+  }
+
+  expect apple.stored(:local, "bests")
+    == `{"by_recipe":{"apple":{"points":25,"stars":1},"cheese":{"points":24,"stars":0}}}`
+  expect apple.is_visible("Your best is 25, out of 370.")
+  expect cheese.is_visible("Your best is 24, out of 380.") and stars(cheese) == [1, 0, 0]
 }
 
 test "a damaged save is ignored" {
