@@ -29,6 +29,12 @@ pub type Game {
     @tosses_made
       == old @tosses_made + if old @phase is :aiming and @phase is not :aiming { 1 } else { 0 }
   }
+  // The score is for the sheet as it landed, over this recipe's words.
+  claim every method {
+    if old @phase is not :scored(_) and @phase is :scored(earned) {
+      earned == score_of(@dough, @recipe.words(), @recipe.table_top())
+    }
+  }
   // The dough changes only in the air, and a score is final.
   claim every method { old @phase is :flying(_) or identical(@dough, old @dough) }
   claim every method {
@@ -89,11 +95,6 @@ pub fn Game.step(edit self) {
     } else {
       before.steps + 1 >= 180
     }
-  }
-
-  // The score is for the sheet as it landed, over this recipe's words.
-  claim if old @phase is :flying(_) and @phase is :scored(earned) {
-    earned == score_of(@dough, @recipe.words(), @recipe.table_top())
   }
 
   // No hole ever heals.

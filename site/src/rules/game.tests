@@ -62,11 +62,17 @@ test "the torn patches are just those that have ever been under 0.10 mm" {
 
 // The drawings take it for granted that no patch has been turned over.
 fn is_flat_and_in_the_room(dough: Sheet) -> Bool {
-  dough.patches.all(patch => {
+  has_simple_rim(dough) and dough.patches.all(patch => {
     shape = patch.shape(dough.points)
     (a, b, c) = (shape.a.in_mm(), shape.b.in_mm(), shape.c.in_mm())
     (b - a).cross(c - a) > 0.0 and b.length() < 1800.0
   })
+}
+
+// A rim that never doubles back on its way round the middle can't lap one flap over another.
+fn has_simple_rim(dough: Sheet) -> Bool {
+  rim = dough.points[dough.points.size - 84..]
+  every i in 0..84 { rim[i].in_mm().cross(rim[(i + 1) % 84].in_mm()) > 0.0 }
 }
 
 fn stays_flat_and_in_the_room(recipe: Recipe, tosses: [Toss]) -> Bool {
@@ -86,7 +92,7 @@ test "no five tosses fold the sheet or fling it out of the room, even for one st
   recipe: Recipe,
   tosses: [Toss; 5],
 ) {
-  set_time_limit(120s)
+  set_time_limit(300s)
   expect stays_flat_and_in_the_room(recipe, tosses)
 }
 
