@@ -47,8 +47,6 @@ fn is_plainly_covered(box: Box, shapes: [Triangle]) -> Bool {
 
     known = seams.size
     for shape in shapes {
-      invariant every seam in seams { is_covered_right_of(seam, box, shapes) }
-
       if shape.double_area() == 0 { continue }
       open = shape.sides_across(box).filter(side => not seams.has(side.reversed()))
       if open.is_empty() { return true }

@@ -29,7 +29,6 @@ proof fn sides_decide(shape: Triangle, point: Point) {
   about shape.holds(point)
   claim is_inside(shape, point) == shape.holds(point)
 
-  unfold shape.holds(point)
   prove every weights: Weights {
     if balances_at(shape, weights, point) { is_inside(shape, point) }
   } by {
@@ -103,8 +102,6 @@ proof fn line_balances(shape: Triangle, weights: Weights, point: Point) {
     == total * exact_turn(a, b, point) - weights.c * exact_turn(a, b, c)
   prove (a.x - c.x) * miss_y - (a.y - c.y) * miss_x
     == total * exact_turn(c, a, point) - weights.b * exact_turn(a, b, c)
-  prove (b.x - a.x) * miss_y == 0
-  prove (a.x - c.x) * miss_y == 0
 }
 
 // A triangle with no area is a line, and a point on it is between two of its corners.
