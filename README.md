@@ -31,20 +31,51 @@ These are **proved**, for calls that return without a panic:
   its dough, which you can think of as the rolled lip of the hole.
 - **A patch tears exactly when it gets thinner than 0.10 mm,** at any step of a flight.
 - **A tear stays** for the rest of the game.
-- **A word scores once, and only under unbroken dough thinner than 0.30 mm.** No point of its box
-  may be in a torn or a thicker patch, and the sheet has to lie over each of its sample spots. Every
-  word that meets those conditions does score.
-- **There are five tosses,** and the score is for the sheet as it is after the fifth.
+- **A word scores once, and only under unbroken dough thinner than 0.30 mm.** Every point of its box
+  has to be under the sheet, and none may be in a patch that's torn, thicker or turned over. A
+  covered word does score, unless such a patch is found to touch it. There's one verdict for each
+  word, in the words' order.
+- **There are five tosses.** None is given back, each lands within three seconds' worth of steps,
+  and the recipe stays the same. The score is for the sheet as it is after the fifth, and is final.
+- **The table is 100% covered just when no point of it is bare.** Otherwise the figure is the share
+  of its square centimeters whose middles are under unbroken dough, rounded down, and at most 99.
+- **Half the words earn a star, and all of them two.** The third is earned just when the table is
+  also wholly covered and no patch is torn.
+- **Adding a result to the bests lowers none.** Its recipe keeps the higher points and the higher
+  stars, and the other recipes' stay as they were.
 
-Those proofs share the code's formulas for a triangle's area, for whether it holds a point or
-touches a box, and for a word's box and spots. The formulas are **only tested**, as are these:
+Those proofs don't trust the code's formulas for a patch's area or for the points that it holds.
+They're proved against Heron's formula and the weighted averages of the corners, either way up.
 
-- The spots, which are half a letter apart, are close enough that a scored word is wholly covered.
-- The flight: what lift, spin and grip do, that some of the stretch springs back, that thin dough
-  gives way sooner, and that no patch is turned over. It's made for play, and isn't real physics.
-- The share of the table that's covered, which is sampled at each square centimeter, and the stars.
-- Every recipe can earn three stars, and none prints a word twice.
-- The page: its figures, some of the canvas's pixels, drags that are interrupted, and saved results.
+These hold for **every handler and task on the page**, including any that's added later. They're
+proved or checked by the compiler, and rest on Stet's experimental model of a page:
+
+- Only Start over, choosing a recipe, Try again and Next recipe start a new game, and nothing else
+  can take a tear away or give a toss back. Each first finds that no game is half played, or else
+  gets a yes.
+- Only the Toss button or letting go of a drag uses a toss, and only the flight stretches the dough.
+  So aiming and the forecast leave it alone.
+- Only the end of a game and the mute button write to the browser's storage.
+
+The first two depend on session.stet having just its three ways to change the game. A fourth would
+need claims of its own.
+
+These are **only tested**:
+
+- A patch that's found to touch a word really does. It's proved that none is missed.
+- Each recipe's table and its words' boxes, that no word is printed twice, that fresh dough has no
+  tears, and that every recipe can earn three stars.
+- The flight: what lift, spin and grip do, that some of the stretch springs back, and that thin
+  dough gives way sooner. It's made for play, and isn't real physics.
+- The sheet never folds or laps over itself, at any step. The proof about words goes patch by patch,
+  so it wouldn't add up two layers that were both face up.
+- Nothing panics, and the search for bare points ends in good time. Overflows and bad indexes that
+  aren't proved impossible are checked at run time.
+- The page: its figures, the words that it marks, some of the canvas's pixels, that a toss plays out
+  as it was aimed, and drags that are interrupted.
+- A finished game's result is added to the saved bests, which outlast a reload, a worse game and a
+  second tab's game. A save that can't be read counts as no bests. A browser has no lock on its
+  storage, so of two tabs that save within a few milliseconds, one may lose its result.
 
 The tests run the code for the sounds, but nobody has listened to them.
 
@@ -53,6 +84,7 @@ The tests run the code for the sounds, but nobody has listened to them.
 - Dough that hangs over the edge of the table doesn't stretch any further. A tear there costs no
   word, but does cost the third star.
 - The recipe's title doesn't score.
+- A word under a fold would count as under thick dough, though no toss is known to make one.
 - A grip that falls in a hole slides to the nearest dough.
 - Holes are drawn with rounded corners, and thickness is blended between patches. "Color the dough
   by thickness" shows the exact patches that are scored.
@@ -60,8 +92,9 @@ The tests run the code for the sounds, but nobody has listened to them.
 ## The code
 
 In site/src, rules/ has the game, with no vars or views. Begin with sheet.stet, flight.stet and
-game.stet. drawing/ paints a game on the canvas, starting from scene.stet. play.stet has the state,
-and the other files are the parts of the page.
+game.stet. drawing/ paints a game on the canvas, starting from scene.stet. session.stet holds the
+game, play.stet aims and flies a toss, and app.stet has the claims about the whole page. The other
+files are its parts.
 
 The page uses Stet's look, icons, dialog and tooltips. It leaves out these parts:
 

@@ -8,6 +8,7 @@ import ./session
 import ./wording
 
 fn play_again(recipe: Recipe) {
+  // This asks for no confirmation, so it must only replace a game that's over.
   if session.is_half_played() { return }
   play.start(recipe)
   Window.focus("toss")
