@@ -1,14 +1,14 @@
 import test_tabs { BrowserTab, css, wait }
 import ./rules/plays { toss_of }
-import ./steps { open_game, pixel, set_sliders, shows_cloth }
+import ./steps { make_tosses, open_game, pixel, set_sliders, shows_cloth }
 
 with test_tabs
 
-// Returns where the forecast's red line is, in a strip to the right of the dough.
-fn line_x(tab: BrowserTab) -> F64? {
+// Returns where the forecast's red line is, in a strip across the middle of the picture.
+fn line_x(tab: BrowserTab, from: Int = 640, to: Int = 790) -> F64? {
   (scale, _) = pixel(tab, 1.0, 1.0)
   for y in [372.0, 379.0] {
-    for x in 640..790 by 2 {
+    for x in from..to by 2 {
       color = tab.color_at(css("canvas"), F64(x) * scale, y * scale)
       if color.r > color.g + 70 { return F64(x) }
     }
@@ -30,4 +30,14 @@ test "the dashed line follows the aim, and the rim lands on it" {
   tab.click("Toss")
   wait(4s)
   expect not shows_cloth(tab, hard - 6.0, 375.0) and shows_cloth(tab, hard + 12.0, 375.0)
+}
+
+test "the dashed line still goes round the sheet when a scrap has torn off it" {
+  set_time_limit(120s)
+  tab = open_game()
+  tab.click(css("#recipe-cheese"))
+  make_tosses(tab, [toss_of(100, 63, 36, 70), toss_of(100, 100, 82, 70)])
+  set_sliders(tab, toss_of(0, 30, 0, 90))
+  wait(8s)
+  expect line_x(tab, from: 100, to: 170) is not none
 }
