@@ -3,14 +3,14 @@
 import ./play
 import ./rules/flight { Flight }
 import ./rules/geometry { Vector }
-import ./rules/outline { trace_loops }
+import ./rules/outline { outline_of }
 import ./rules/toss { Toss }
 import ./session
 
 // The work is spread over a few frames, so that the sliders stay quick.
 const steps_per_frame = 24
 
-pub var rim: List<Vector> = []
+pub var rim: List<List<Vector>> = []
 
 task follow_aim {
   restart on play.is_aiming, play.toss_number, session.current.recipe
@@ -27,12 +27,9 @@ task follow_aim {
   }
 }
 
-fn rim_after(toss: Toss) -> List<Vector> {
+fn rim_after(toss: Toss) -> List<List<Vector>> {
   var dough = copy session.current.dough
-
-  // The points are numbered from the middle outward.
-  loops = trace_loops(dough.unbroken(), dough.points.size)
-  outermost = loops.max_by(path => path.max() else 0) else return []
+  loops = outline_of(dough)
 
   var trial = Flight(dough, toss)
   while not trial.is_over() {
@@ -40,5 +37,5 @@ fn rim_after(toss: Toss) -> List<Vector> {
     dough.stretch(trial.step(dough))
   }
 
-  outermost.map(i => dough.points[i].in_mm())
+  loops.map(path => path.map(i => dough.points[i].in_mm()))
 }

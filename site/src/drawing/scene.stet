@@ -17,7 +17,7 @@ import ./thickness_map
 pub data Scene {
   game: Game,
   pose: Pose,
-  forecast: List<Vector>,
+  forecast: List<List<Vector>>,
   drag: Swipe?,
   words_marked: Int,
   shows_map: Bool,
@@ -38,7 +38,7 @@ pub fn draw(pen: CanvasRenderingContext2D, scene: Scene) {
   }
 
   if game.phase is :aiming {
-    marks.draw_forecast(painter, scene.forecast, game.is_last_toss_next())
+    for rim in scene.forecast { marks.draw_forecast(painter, rim, game.is_last_toss_next()) }
     marks.draw_grip(painter, pose)
   }
 

@@ -1,8 +1,15 @@
 // Traces the edges of the dough, both round the outside and round each hole.
-import ./sheet { Patch }
+import ./sheet { Patch, Sheet }
 
 // Each item is a position in the sheet's points.
 pub type Loop = List<Size>
+
+pub fn outline_of(dough: Sheet) -> List<Loop> {
+  // The points are numbered from the middle outward.
+  loops = trace_loops(dough.unbroken(), dough.points.size)
+  outermost = loops.max_by(path => path.max() else 0) else return []
+  [outermost]
+}
 
 // Returns the loops that bound these patches. Each has the patches on its right.
 pub fn trace_loops(patches: [Patch], point_count: Size) -> List<Loop> {

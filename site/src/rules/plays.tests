@@ -1,6 +1,9 @@
-// Whole games, for the tests of the rules and of the page.
+// Whole games and torn sheets, for the tests of the rules and of the page.
+import vectors { vec2 }
 import ./game { Game }
 import ./recipe { Recipe }
+import ./rolling { Ball, roll_out }
+import ./sheet { Patch, Sheet }
 import ./toss { Bearing, Grip, Percent, Toss }
 
 pub fn toss_of(lift: Percent, spin: Percent, reach: Percent, bearing: Bearing) -> Toss {
@@ -37,4 +40,22 @@ pub fn perfect_tosses(recipe: Recipe) -> List<Toss> {
 // On the apple dough, the fourth of these tears one large hole, just right of the middle.
 pub fn tearing_tosses() -> List<Toss> {
   List.filled(4, toss_of(40, 85, 0, 90)) + [toss_of(40, 25, 0, 90)]
+}
+
+// A round tear. Its middle is in steps of 2 mm, which reach across a fresh sheet.
+pub data Bite { x: i8, y: i8, radius_mm: u8 }
+
+const disc = roll_out(Ball { grams: 300 })
+
+pub fn bitten(bites: [Bite]) -> Sheet {
+  patches = disc.patches.map(patch => {
+    middle = patch.shape(disc.points).middle()
+    is_torn = bites.any(bite => {
+      (middle - vec2(F64(bite.x), F64(bite.y)) * 2.0).length() < F64(bite.radius_mm)
+    })
+
+    Patch { ..patch, is_torn }
+  })
+
+  Sheet(disc.points, patches)
 }
