@@ -8,8 +8,8 @@ or press Escape, to call the toss off. The sliders and the Toss button do the sa
 
 - **Spin** spreads the sheet, most of all round your grip. **Lift** keeps it stretching for longer,
   and from an **off-center grip** draws it out along that line.
-- A dashed line shows where the rim will land, but not what will tear. Dough stretches further in
-  the air than it stays, so leave a margin on the gauge.
+- Dashed lines show where the rim and any holes will land, but not what will tear. Dough stretches
+  further in the air than it stays, so leave a margin on the gauge.
 - A word is worth 10 points, and each percent of the table that's covered is worth 1.
 - There are three recipes. Each always has the same table and the same lumps, so it can be learned.
   Your browser keeps your best results, but not a game that's half played.

@@ -1,4 +1,4 @@
-// Tries the toss that's being aimed on a copy of the dough, to show where the rim will end up. It
+// Tries the toss that's being aimed on a copy of the dough, to show where its edges will end up. It
 // doesn't give the tears away, since judging those is the game.
 import ./play
 import ./rules/flight { Flight }
@@ -10,7 +10,7 @@ import ./session
 // The work is spread over a few frames, so that the sliders stay quick.
 const steps_per_frame = 24
 
-pub var rim: List<List<Vector>> = []
+pub var edges: List<List<Vector>> = []
 
 task follow_aim {
   restart on play.is_aiming, play.toss_number, session.current.recipe
@@ -19,15 +19,15 @@ task follow_aim {
   claim never uses session.throw
   claim never uses session.step
 
-  @rim = []
+  @edges = []
   while play.is_aiming {
     tried = play.aim
-    @rim = await rim_after(tried)
+    @edges = await edges_after(tried)
     await until play.aim != tried
   }
 }
 
-fn rim_after(toss: Toss) -> List<List<Vector>> {
+fn edges_after(toss: Toss) -> List<List<Vector>> {
   var dough = copy session.current.dough
   loops = outline_of(dough)
 

@@ -7,7 +7,7 @@ with test_tabs
 // Returns where the forecast's red line is, in a strip across the middle of the picture.
 fn line_x(tab: BrowserTab, from: Int = 640, to: Int = 790) -> F64? {
   (scale, _) = pixel(tab, 1.0, 1.0)
-  for y in [372.0, 379.0] {
+  for y in [372.0, 375.5, 379.0, 382.5] {
     for x in from..to by 2 {
       color = tab.color_at(css("canvas"), F64(x) * scale, y * scale)
       if color.r > color.g + 70 { return F64(x) }

@@ -16,7 +16,7 @@ var pixels_across = 1000
 live shown = Scene {
   game: session.current,
   pose: play.current_pose,
-  forecast: forecast.rim,
+  forecast: forecast.edges,
   drag: play.drag,
   words_marked: play.words_marked,
   shows_map: gauge.shows_map,

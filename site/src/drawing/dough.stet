@@ -2,7 +2,7 @@
 import browser
 import vectors { vec3, vec4 }
 import ../rules/geometry { Vector }
-import ../rules/outline { Loop, trace_loops }
+import ../rules/outline { Loop, outline_of }
 import ../rules/sheet { Sheet, reading_limit, tear_limit }
 import ../rules/survey { warning_limit }
 import ./camera { Place, picture_height, picture_width }
@@ -20,7 +20,7 @@ const toward_light = vec3(-0.5, -0.35, 0.79)
 pub fn draw_dough(painter: Painter, dough: Sheet, pose: Pose) {
   pen = painter.pen
   places = dough.points.map(point => pose.place(point.in_mm()))
-  loops = trace_loops(dough.unbroken(), dough.points.size)
+  loops = outline_of(dough)
   draw_shadow(painter, loops, places, pose.table_corner)
 
   spots = places.map(place => painter.camera.project(place))

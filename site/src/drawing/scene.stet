@@ -38,7 +38,7 @@ pub fn draw(pen: CanvasRenderingContext2D, scene: Scene) {
   }
 
   if game.phase is :aiming {
-    for rim in scene.forecast { marks.draw_forecast(painter, rim, game.is_last_toss_next()) }
+    for edge in scene.forecast { marks.draw_forecast(painter, edge, game.is_last_toss_next()) }
     marks.draw_grip(painter, pose)
   }
 

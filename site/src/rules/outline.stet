@@ -4,15 +4,11 @@ import ./sheet { Patch, Sheet }
 // Each item is a position in the sheet's points.
 pub type Loop = List<Size>
 
-pub fn outline_of(dough: Sheet) -> List<Loop> {
-  // The points are numbered from the middle outward.
-  loops = trace_loops(dough.unbroken(), dough.points.size)
-  outermost = loops.max_by(path => path.max() else 0) else return []
-  [outermost]
-}
+// Tears can cut a sheet into pieces, so no one loop is its rim.
+pub fn outline_of(dough: Sheet) -> List<Loop> { trace_loops(dough.unbroken(), dough.points.size) }
 
 // Returns the loops that bound these patches. Each has the patches on its right.
-pub fn trace_loops(patches: [Patch], point_count: Size) -> List<Loop> {
+fn trace_loops(patches: [Patch], point_count: Size) -> List<Loop> {
   var exits = open_edges(patches, point_count), loops = List<Loop>()
   for start in 0..point_count {
     var path = List<Size>(), at: Size = start

@@ -32,10 +32,10 @@ fn is_inside(place: Vector, loops: [Loop], dough: Sheet) -> Bool {
   crossings % 2 == 1
 }
 
-test "however a sheet is torn, its outline goes round all the dough" (bites: [Bite; 6]) {
+test "however a sheet is torn, its outline holds all the dough and no hole" (bites: [Bite; 6]) {
   dough = bitten(bites)
   loops = outline_of(dough)
-  for patch in dough.unbroken() {
-    expect is_inside(patch.shape(dough.points).middle(), loops, dough)
+  for patch in dough.patches {
+    expect is_inside(patch.shape(dough.points).middle(), loops, dough) == not patch.is_torn
   }
 }
