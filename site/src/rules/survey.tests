@@ -1,4 +1,5 @@
-import ./plays { played, toss_of }
+import ./geometry { Point }
+import ./plays { Bite, bitten, played, toss_of }
 
 test "a scrap that's left on one side is measured by itself" {
   game = played(:cheese, [
@@ -9,4 +10,14 @@ test "a scrap that's left on one side is measured by itself" {
   // Its eight patches lie from 26 to 85 cm left of the middle, and from 57 to 96 cm nearer.
   size_cm = Survey(game.dough).size_mm * 0.1
   expect (size_cm.x.round(), size_cm.y.round()) == (59.0, 39.0)
+}
+
+test "any torn sheet is the same size wherever it lies" (bites: [Bite; 6], x_cm: i8, y_cm: i8) {
+  dough = bitten(bites)
+  points = dough.points.map(point => Point {
+    x: point.x + 10_000 * Int(x_cm),
+    y: point.y + 10_000 * Int(y_cm),
+  })
+
+  expect (Survey(Sheet(points, dough.patches)).size_mm - Survey(dough).size_mm).length() < 1e-6
 }
