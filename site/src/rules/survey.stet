@@ -23,23 +23,23 @@ pub fn band_of(thickness: Int) -> Int { bands.partition_point(least => least <= 
 
 pub fn Survey.new(dough: Sheet) -> Survey {
   var samples = List<Sample>(), areas = List.filled(bands.size, 0)
-  var low = vec2(0.0, 0.0), high = vec2(0.0, 0.0)
+  var corners = List<Vector>()
   for patch in dough.unbroken() {
     (shape, thickness) = (patch.shape(dough.points), patch.thickness(dough.points))
     samples.push(Sample { thickness, place: shape.middle() })
     areas[band_of(thickness)] += shape.double_area() / 2
-    for corner in [shape.a, shape.b, shape.c] {
-      low = low.min(corner.in_mm())
-      high = high.max(corner.in_mm())
-    }
+    for corner in [shape.a, shape.b, shape.c] { corners.push(corner.in_mm()) }
   }
 
   Survey {
     thinnest: samples.min_by(sample => sample.thickness),
     thickest: samples.max_by(sample => sample.thickness),
     areas,
-    size_mm: high - low,
+    size_mm: vec2(spread(corners.map(at => at.x)), spread(corners.map(at => at.y))),
   }
 }
+
+// A sheet that's all torn has no corners, and no size.
+fn spread(values: [F64]) -> F64 { (values.max() else 0.0) - (values.min() else 0.0) }
 
 expect band_of(100) == 0 and band_of(299) == 9 and band_of(300) == 10 and band_of(9999) == 26
