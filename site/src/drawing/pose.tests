@@ -1,5 +1,6 @@
 import ../rules/geometry { Point }
 import ../rules/plays { perfect_tosses, played, toss_of }
+import ../rules/recipe { Recipe }
 
 test "dough that has landed on the table is drawn just where it's scored" {
   game = played(:apple, perfect_tosses(:apple))
@@ -38,4 +39,9 @@ test "a tear that hangs over the near edge of the table is in the last picture" 
 
   expect game.dough.torn_count() == 1
   expect shows_every_tear(game)
+}
+
+test "so is every tear that any five tosses make" (recipe: Recipe, tosses: [Toss; 5]) {
+  set_time_limit(300s)
+  expect shows_every_tear(played(recipe, tosses))
 }
