@@ -82,7 +82,7 @@ The tests run the code for the sounds, but nobody has listened to them.
 ## Where the brief was silent
 
 - Dough that hangs over the edge of the table doesn't stretch any further. A tear there costs no
-  word, but does cost the third star.
+  word, but does cost the third star, so the last picture stands back far enough to show it.
 - The recipe's title doesn't score.
 - A word under a fold would count as under thick dough, though no toss is known to make one.
 - A grip that falls in a hole slides to the nearest dough.

@@ -31,6 +31,12 @@ pub fn Camera.project(self, place: Place) -> Vector {
   picture_middle + vec2(offset.x, offset.y * @sin - offset.z * @cos) * @scale_at(place)
 }
 
+// Returns the closest zoom that keeps this place in the picture, with a small margin.
+pub fn Camera.zoom_to_fit(self, place: Place) -> F64 {
+  outward = (@project(place) - picture_middle).abs().over(picture_middle)
+  0.96 * @zoom / max(outward.x, outward.y)
+}
+
 // Returns the place at this height that's drawn at this spot of the picture.
 pub fn Camera.unproject(self, spot: Vector, height: F64) -> Vector {
   slope = (spot - picture_middle) * (1.0 / (@zoom * distance_mm))

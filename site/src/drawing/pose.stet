@@ -12,6 +12,9 @@ import ./easing { ease }
 
 pub const held_height = 90.0
 
+const aiming_pitch = 56.0
+const reading_pitch = 78.0
+
 // The seconds are since the dough left the fists, and the extent is its furthest x and y.
 pub data Pose {
   toss: Toss,
@@ -20,6 +23,7 @@ pub data Pose {
   grip: Vector,
   extent: Vector,
   table_corner: Vector,
+  reading_zoom: F64,
   // For someone who has asked for less motion, the dough doesn't whirl and the camera doesn't
   // follow.
   is_calm: Bool,
@@ -48,7 +52,23 @@ pub fn Pose.new(
     is_last: game.is_out_of_tosses(),
     grip: grip_place(game, aim, seconds),
     table_corner: table_corner(game.recipe),
+    reading_zoom: reading_zoom(game),
   }
+}
+
+// The table fills the last picture, unless that would leave out a tear that hangs over its edge.
+fn reading_zoom(game: Game) -> F64 {
+  corner = table_corner(game.recipe)
+  overhead = Camera(vec3(0.0, 0.0, 0.0), reading_pitch, 1.0)
+  var zoom = min(430.0 / corner.x, 295.0 / corner.y)
+  for patch in game.dough.patches {
+    if not patch.is_torn { continue }
+    for i in [patch.a, patch.b, patch.c] {
+      zoom = min(zoom, overhead.zoom_to_fit(draped(game.dough.points[i].in_mm(), corner)))
+    }
+  }
+
+  zoom
 }
 
 // During a flight, the fists go from where they threw to where they'll hold the dough next.
@@ -127,11 +147,10 @@ pub fn Pose.camera(self) -> Camera {
   reading = if @is_last { ease(end - 1.0, end, @seconds) } else { 0.0 }
 
   aiming_zoom = min(0.56, min(440.0 / max(@extent.x, @table_corner.x + 100.0), 325.0 / @extent.y))
-  reading_zoom = min(430.0 / @table_corner.x, 295.0 / @table_corner.y)
-  zoom = aiming_zoom + (reading_zoom - aiming_zoom) * reading
+  zoom = aiming_zoom + (@reading_zoom - aiming_zoom) * reading
   Camera(
     vec3(0.0, -60.0 * (1.0 - reading), (60.0 + 0.52 * @peak_height()) * looking_up),
-    56.0 - 24.0 * looking_up + 22.0 * reading,
+    aiming_pitch - 24.0 * looking_up + (reading_pitch - aiming_pitch) * reading,
     zoom * (1.0 - 0.14 * looking_up),
   )
 }
