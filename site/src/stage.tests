@@ -78,3 +78,15 @@ test "neither a second finger nor an interrupted touch tosses" {
   tab.cancel_touch()
   expect tosses_made(tab) == 0 and sliders(tab)[..2] == ["40%", "45%"]
 }
+
+// This event is all that the page hears if a menu or another window takes the release.
+test "a drag whose release was never heard doesn't toss at the next one" {
+  set_time_limit(120s)
+  tab = open_game()
+  point_at(tab, 500.0, 375.0)
+  tab.pointer_down()
+  tab.fire_event(css("canvas"), "lostpointercapture")
+  point_at(tab, 900.0, 100.0)
+  tab.pointer_up()
+  expect tosses_made(tab) == 0 and sliders(tab)[..2] == ["40%", "45%"]
+}
