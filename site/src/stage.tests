@@ -90,3 +90,28 @@ test "a drag whose release was never heard doesn't toss at the next one" {
   tab.pointer_up()
   expect tosses_made(tab) == 0 and sliders(tab)[..2] == ["40%", "45%"]
 }
+
+type DragStep = up | down | escape | cancel | lose_pointer
+
+test "a drag tosses just if it's let go high up, and nothing has interrupted it" {
+  set_time_limit(240s)
+  (first, second) = (DragStep.all[each(0..5)], DragStep.all[each(0..5)])
+  tab = open_game()
+  wind_up(tab)
+  for step in [first, second] {
+    match step {
+      :up => point_at(tab, 630.0, 100.0)
+      :down => point_at(tab, 700.0, 500.0)
+      :escape => tab.press("escape")
+      :cancel => tab.fire_event(css("canvas"), "pointercancel")
+      :lose_pointer => tab.fire_event(css("canvas"), "lostpointercapture")
+    }
+  }
+
+  tab.pointer_up()
+  if first is :up | :down and second == :up {
+    expect tosses_made(tab) == 1 and sliders(tab)[..2] == ["100%", "50%"]
+  } else {
+    expect tosses_made(tab) == 0 and sliders(tab)[..2] == ["40%", "45%"]
+  }
+}
