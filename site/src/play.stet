@@ -80,6 +80,11 @@ pub fn finish_drag(pointer: Int) {
   }
 }
 
+// A menu or another window can take the release, which the page then never hears.
+pub fn lose_pointer(pointer: Int) {
+  if @drag is some(held) and held.pointer == pointer { cancel_drag() }
+}
+
 pub fn cancel_drag() {
   claim identical(session.current, old session.current)
 

@@ -55,5 +55,6 @@ pub view Stage() {
     on.pointermove={play.move_drag(event.id, spot_of(event))}
     on.pointerup={play.finish_drag(event.id)}
     on.pointercancel={play.cancel_drag()}
+    on.lostpointercapture={play.lose_pointer(event.id)}
   ></canvas>
 }
