@@ -1,4 +1,4 @@
-import test_tabs { BrowserTab, TestColor, css, wait }
+import test_tabs { BrowserTab, TestColor, becomes_true, css, wait }
 import ./rules/plays { perfect_tosses, tearing_tosses, toss_of }
 import ./steps { color_at, make_tosses, open_game, shows_cloth }
 
@@ -73,4 +73,16 @@ test "a short recipe is marked afresh after a long one" {
     expect tab.is_visible("0 of {count} words read")
     tab.click("Next recipe")
   }
+}
+
+test "an impatient click on the Toss button doesn't wipe the score that takes its place" {
+  set_time_limit(120s)
+  tab = open_game()
+  make_tosses(tab, List.filled(4, toss_of(0, 0, 0, 90)))
+  tab.click(css("#toss"))
+  tab.point_at(css("#toss"), 60.0, 20.0)
+  expect becomes_true(4s, () => tab.is_visible(css(".results")))
+  tab.pointer_down()
+  tab.pointer_up()
+  expect tab.is_visible(css(".results"))
 }
