@@ -86,3 +86,25 @@ test "an impatient click on the Toss button doesn't wipe the score that takes it
   tab.pointer_up()
   expect tab.is_visible(css(".results"))
 }
+
+test "for its first second, no click anywhere on the score ends the game" {
+  set_time_limit(240s)
+  (width, height) = each((1280, 800), (390, 844))
+  tab = open_game()
+  tab.resize(width, height)
+  make_tosses(tab, List.filled(4, toss_of(0, 0, 0, 90)))
+  tab.click(css("#toss"))
+  score = css(".results")
+  expect becomes_true(4s, () => tab.is_visible(score))
+  for _ in 0..3 {
+    panel = tab.bounding_box(score)
+    for box in tab.bounding_boxes(css(".results > *, .results button")) {
+      tab.point_at(score, box.x + box.width / 2.0 - panel.x, box.y + box.height / 2.0 - panel.y)
+      tab.pointer_down()
+      tab.pointer_up()
+      expect tab.is_visible(score)
+    }
+
+    wait(500ms)
+  }
+}
