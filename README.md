@@ -85,6 +85,8 @@ The tests run the code for the sounds, but nobody has listened to them.
   word, but does cost the third star, so the last picture stands back far enough to show it.
 - The recipe's title doesn't score.
 - A word under a fold would count as under thick dough, though no toss is known to make one.
+- Try again and Next recipe wait the two or three seconds that it takes to mark the words, so that a
+  late click on Toss can't wipe the score. Start over doesn't wait.
 - A grip that falls in a hole slides to the nearest dough.
 - Holes are drawn with rounded corners, and thickness is blended between patches. "Color the dough
   by thickness" shows the exact patches that are scored.

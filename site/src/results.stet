@@ -17,6 +17,9 @@ fn play_again(recipe: Recipe) {
 pub view Results(recipe: Recipe, result: Score) {
   is_perfect = result.stars() == 3
 
+  // The buttons appear where Toss was, so they'd catch a click that was meant for it.
+  is_being_read = play.words_marked < result.verdicts.size
+
   // The focus doesn't go to a button, where one more press of a key would wipe the result.
   <section class="results" aria-label="Your score" tabindex="-1" autofocus>
     <div class="verdict">
@@ -36,10 +39,20 @@ pub view Results(recipe: Recipe, result: Score) {
       }
     </p>
     <div class="row">
-      <button class="big" class.primary={not is_perfect} on.click={play_again(recipe)}>
+      <button
+        class="big"
+        class.primary={not is_perfect}
+        disabled={is_being_read}
+        on.click={play_again(recipe)}
+      >
         "Try again"
       </button>
-      <button class="big" class.primary={is_perfect} on.click={play_again(recipe.next())}>
+      <button
+        class="big"
+        class.primary={is_perfect}
+        disabled={is_being_read}
+        on.click={play_again(recipe.next())}
+      >
         "Next recipe"
       </button>
     </div>
