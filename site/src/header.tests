@@ -63,6 +63,16 @@ test "a damaged save is ignored" {
   expect stars(tab) == [0, 0, 0]
 }
 
+test "one damaged best doesn't take the others with it" {
+  set_time_limit(120s)
+  tab = open_game()
+  cheese = `"cheese":{"points":380,"stars":3}`
+  tab.store(:local, "bests", `{"by_recipe":{"apple":{"stars":9},` + cheese + `}}`)
+  make_tosses(tab, List.filled(5, toss_of(0, 0, 0, 90)))
+  expect tab.stored(:local, "bests")
+    == `{"by_recipe":{` + cheese + `,"apple":{"points":25,"stars":0}}}`
+}
+
 test "the help gives the limits, and closes" {
   set_time_limit(120s)
   tab = open_game()
