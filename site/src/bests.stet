@@ -30,7 +30,9 @@ fn Bests.raise(edit self, recipe: Recipe, earned: Best) {
   best = Best { points: max(best.points, earned.points), stars: max(best.stars, earned.stars) }
 }
 
-live saved = storage.slot("bests", Bests {})
+fn read_bests(text: Str) -> Bests? { json.try_decode<Bests>(text) }
+
+live saved = storage.slot("bests", Bests {}, from_text: read_bests)
 
 pub fn best_for(recipe: Recipe) -> Best { @saved.value.of_recipe(recipe) }
 
