@@ -74,8 +74,10 @@ These are **only tested**:
 - The page: its figures, the words that it marks, some of the canvas's pixels, that a toss plays out
   as it was aimed, and drags that are interrupted.
 - A finished game's result is added to the saved bests, which outlast a reload, a worse game and a
-  second tab's game. A save that can't be read counts as no bests. A browser has no lock on its
-  storage, so of two tabs that save within a few milliseconds, one may lose its result.
+  second tab's game. A best that can't be read is dropped, and the others are kept. A save that
+  isn't JSON at all counts as no bests.
+- A browser has no lock on its storage, so of two tabs that save within a few milliseconds, one may
+  lose its result.
 
 The tests run the code for the sounds, but nobody has listened to them.
 

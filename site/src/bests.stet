@@ -30,7 +30,23 @@ fn Bests.raise(edit self, recipe: Recipe, earned: Best) {
   best = Best { points: max(best.points, earned.points), stars: max(best.stars, earned.stars) }
 }
 
-fn read_bests(text: Str) -> Bests? { json.try_decode<Bests>(text) }
+fn read_bests(text: Str) -> Bests? {
+  json.decode_saved<Bests>(text) catch _ { return salvage(text) }
+}
+
+data UnreadBests { by_recipe: Map<Text, json.RawJson> = Map() }
+UnreadBests is Json
+
+// Each entry is read by itself, so that a damaged one costs no other recipe its best.
+fn salvage(text: Str) -> Bests? {
+  unread = try json.try_decode<UnreadBests>(text)
+  var found = Bests {}
+  for name, entry in unread.by_recipe {
+    if json.try_decode<Best>(entry.text()) is some(best) { found.by_recipe[name] = best }
+  }
+
+  found
+}
 
 live saved = storage.slot("bests", Bests {}, from_text: read_bests)
 
