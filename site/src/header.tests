@@ -83,6 +83,14 @@ test "the help gives the limits, and closes" {
   expect tab.count(css("dialog")) == 0
 }
 
+test "the help button is on a narrow phone's screen" {
+  set_time_limit(120s)
+  tab = open_game()
+  tab.resize(320, 568)
+  button = tab.bounding_box("How to play")
+  expect button.x + button.width <= 320.0
+}
+
 test "muting outlasts a reload" {
   set_time_limit(120s)
   tab = open_game()
