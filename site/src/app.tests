@@ -64,6 +64,21 @@ test "a phone shows the picture and the Toss button at once" {
   expect button.y + button.height - tab.bounding_box(css("canvas")).y < 700.0
 }
 
+test "nothing spills sideways at any width, while aiming or with the score" {
+  set_time_limit(240s)
+  tab = open_game()
+  make_tosses(tab, List.filled(each(0, 5), middling))
+  widths = List.filled_by(25, i => 320 + 2 * i * i)
+  too_narrow = widths.filter(width => {
+    [360, 1000].any(height => {
+      tab.resize(width, height)
+      tab.overflows_horizontally(css("html, header, section"))
+    })
+  })
+
+  expect too_narrow == []
+}
+
 test "Oma mentions a tear after the toss that made it, and not after the next" {
   set_time_limit(120s)
   tab = open_game()
