@@ -35,7 +35,7 @@ main > header {
 h1 { font-size: 2rem; font-style: italic; line-height: 1.1; color: var(--primary-text); }
 h2 { margin: 0; font: bold 1.4rem var(--font-heading); }
 
-.tools { display: flex; gap: 0.25rem; align-items: center; }
+.tools { display: flex; flex-wrap: wrap; gap: 0.25rem; align-items: center; }
 
 .recipes { margin-right: auto; background: #eadbb9; }
 .recipes button { flex-direction: column; gap: 0.1rem; height: auto; padding: 0.3rem 0.8rem; }
