@@ -29,7 +29,8 @@ These are **proved**, for calls that return without a panic:
 
 - **Stretching never changes the amount of dough,** in the sheet or in any patch. A torn patch keeps
   its dough, which you can think of as the rolled lip of the hole.
-- **A patch tears exactly when it gets thinner than 0.10 mm,** at any step of a flight.
+- **A patch tears exactly when it gets thinner than 0.10 mm,** at any step of a flight. A game
+  can't begin with a tear in dough that's thick enough, either.
 - **A tear stays** for the rest of the game.
 - **A word scores once, and only under unbroken dough thinner than 0.30 mm.** Every point of its box
   has to be under the sheet, and none may be in a patch that's torn, thicker or turned over. A
@@ -57,8 +58,9 @@ proved or checked by the compiler, and rest on Stet's experimental model of a pa
   So aiming and the forecast leave it alone.
 - Only the end of a game and the mute button write to the browser's storage.
 
-The first two depend on session.stet having just its three ways to change the game. A fourth would
-need claims of its own.
+The first two cover new code in session.stet too, unless it overwrites the game with an earlier copy
+or with `first_game()`. The first doesn't say how lately the game was looked at, or which question
+got the yes.
 
 These are **only tested**:
 

@@ -2,10 +2,13 @@ import widgets/dialog
 import widgets/tooltips
 import ./advice { advice_on }
 import ./controls { Controls }
+import ./forecast
 import ./gauge { Gauge }
 import ./header { Header }
 import ./play
 import ./results { Results }
+import ./rules/game { Game }
+import ./rules/sheet { Sheet }
 import ./session
 import ./stage { Stage }
 import ./bests
@@ -21,6 +24,12 @@ claim before session.restart(_) {
 // Only the button or the end of a drag uses up a toss, and only its flight stretches the dough.
 claim never uses session.throw except [controls.TossButton, play.finish_drag]
 claim never uses session.step except [play.fly]
+
+// Not even session.stet may toss, step or roll out dough by another way.
+claim never uses Game.toss except [session.throw]
+claim never uses Game.step except [session.step]
+claim never uses Game.new except [session.restart, session.first_game]
+claim never uses Sheet.new except [Game.new, Game.step, forecast.follow_aim]
 
 // A best is saved only for a finished game, and nothing but the mute button saves anything else.
 claim never uses bests.record except [play.finish_game]

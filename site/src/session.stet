@@ -5,7 +5,9 @@ import ./rules/recipe { Recipe }
 import ./rules/sheet { is_one_stretch }
 import ./rules/toss { Toss }
 
-pub var current = Game(:apple)
+pub var current = first_game()
+
+pub fn first_game() -> Game { Game(:apple) }
 
 pub fn restart(recipe: Recipe) {
   claim @current.recipe == recipe and @current.tosses_made == 0
@@ -17,6 +19,7 @@ pub fn restart(recipe: Recipe) {
 pub fn throw(aim: Toss) -> Bool {
   claim carries_on(old @current, @current) and identical(@current.dough, old @current.dough)
   claim result == (old @current.phase is :aiming)
+  claim if result { @current.phase is :flying(thrown) and thrown.toss == aim }
   claim @current.tosses_made == old @current.tosses_made + if result { 1 } else { 0 }
 
   @current.toss(aim)

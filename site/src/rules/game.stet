@@ -57,6 +57,11 @@ pub fn Game.new(recipe: Recipe) -> Game {
   claim result.recipe == recipe and result.tosses_made == 0 and result.phase is :aiming
   claim result.dough.volume() == ball_for(recipe).grams * volume_per_gram
 
+  // A game can't begin with a tear in dough that's thick enough.
+  claim every patch in result.dough.patches {
+    patch.is_torn == patch.is_too_thin(result.dough.points)
+  }
+
   dough = roll_out(ball_for(recipe))
   Game { recipe, starting_volume: dough.volume(), dough }
 }

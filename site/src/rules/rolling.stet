@@ -15,6 +15,7 @@ pub data Ball { grams: Int, seed: Int = 0, lumpiness: F64 = 0.0 }
 
 pub fn roll_out(ball: Ball) -> Sheet {
   claim result.volume() == ball.grams * volume_per_gram
+  claim every patch in result.patches { patch.is_torn == patch.is_too_thin(result.points) }
 
   points = ring_points(ball)
   var patches = ring_patches()
@@ -58,6 +59,8 @@ fn point_index(ring: Int, place: Int) -> Size {
 
 // Each sixth of the band between two rings is a strip of triangles that point in and out by turns.
 fn ring_patches() -> List<Patch> {
+  claim every patch in result { not patch.is_torn }
+
   var patches = List<Patch>()
   for ring in 1..=rings {
     for place in 0..6 * ring {
