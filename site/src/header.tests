@@ -35,6 +35,19 @@ test "a recipe's best outlasts a reload and a worse game" {
   expect tab.attribute(css("#recipe-cherry"), "aria-pressed") == "true"
 }
 
+test "a result is saved under its own recipe, and Try again keeps to that recipe" {
+  set_time_limit(180s)
+  (name, points) = each(("apple", 25), ("cheese", 24), ("cherry", 21))
+  tab = open_game()
+  tab.click(css("#recipe-{name}"))
+  make_tosses(tab, List.filled(5, toss_of(0, 0, 0, 90)))
+  wait(3s)
+  tab.click("Try again")
+  expect tab.attribute(css("#recipe-{name}"), "aria-pressed") == "true"
+  expect tab.stored(:local, "bests")
+    == `{"by_recipe":{"` + name + `":{"points":` + "{points}" + `,"stars":0}}}`
+}
+
 test "two tabs that finish together keep each other's bests" {
   set_time_limit(240s)
   still = toss_of(0, 0, 0, 90)
