@@ -20,6 +20,19 @@ It's written in Stet, whose pages are experimental. It has been tried only in Ch
     stet test           # the page tests need Chromium
     stet prove
 
+## Questions for the owner
+
+- **Should a half-played game outlast a reload?** It's lost with no warning, though Start over asks
+  first. Its tosses could be saved and replayed.
+- **Should a word be judged by its letters?** It goes by a box 74 mm high and by exact patches, so
+  that fonts don't matter. A word that looks readable can be lost to a corner of its box.
+- **Should small flaws be pointed out?** A bare sliver at a corner, or one torn patch on the rim,
+  costs the third star and is easy to miss. Each could have a tag, as a lost word does.
+- **Should torn dough be shown?** It counts in the gauge's grams, even when only scraps are drawn.
+  The gauge could list it apart, or the lips of the holes could thicken.
+- **May two tabs that finish within a few milliseconds lose one result?** A browser has no lock on
+  its storage. A saved record for each game would rule that out.
+
 ## The rules that it keeps
 
 The sheet is a mesh of 1,176 triangular patches. Each has a fixed volume, and its thickness is that
@@ -73,13 +86,12 @@ These are **only tested**:
   so it wouldn't add up two layers that were both face up.
 - Nothing panics, and the search for bare points ends in good time. Overflows and bad indexes that
   aren't proved impossible are checked at run time.
-- The page: its figures, the words that it marks, some of the canvas's pixels, that a toss plays out
-  as it was aimed, and drags that are interrupted.
+- The page: its figures, the words that it marks, some of the canvas's pixels, that the sliders and
+  the drag set the aim, and drags that are interrupted.
+- The dashed lines go round all the dough that's left, and the last picture takes in every tear.
 - A finished game's result is added to the saved bests, which outlast a reload, a worse game and a
   second tab's game. A best that can't be read is dropped, and the others are kept. A save that
   isn't JSON at all counts as no bests.
-- A browser has no lock on its storage, so of two tabs that save within a few milliseconds, one may
-  lose its result.
 
 The tests run the code for the sounds, but nobody has listened to them.
 
