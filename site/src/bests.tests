@@ -1,12 +1,18 @@
 test "a good best is read, whatever is saved beside it" (
   good: Best,
-  other: json.Tree,
+  texts: List<Text>?,
   points: Int,
   stars: Int,
 ) {
   apple = `"apple":` + json.encode(good)
-  cherry =
-    `"cherry":` + each(json.encode(other), json.fill(`{"points":?,"stars":?}`, points, stars))
+  cherry = `"cherry":` + each(
+    json.encode(texts),
+    json.encode(texts?.first()),
+    json.encode(points),
+    json.encode(points > 0),
+    json.fill(`{"points":?,"stars":?}`, points, stars),
+    json.fill(`{"points":?}`, texts),
+  )
   entries = each("{apple},{cherry}", "{cherry},{apple}")
   expect read_bests(`{"by_recipe":{` + entries + `}}`)?.of_recipe(:apple) == good
 }
