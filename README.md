@@ -12,7 +12,7 @@ or press Escape, to call the toss off. The sliders and the Toss button do the sa
   further in the air than it stays, so leave a margin on the gauge.
 - A word is worth 10 points, and each percent of the table that's covered is worth 1.
 - There are three recipes. Each always has the same table and the same lumps, so it can be learned.
-  Your browser keeps your best results, but not a game that's half played.
+  Your browser keeps your best results.
 
 It's written in Stet, whose pages are experimental. It has been tried only in Chromium.
 
@@ -20,18 +20,24 @@ It's written in Stet, whose pages are experimental. It has been tried only in Ch
     stet test           # the page tests need Chromium
     stet prove
 
-## Questions for the owner
+## What the player is shown
 
-- **Should a half-played game outlast a reload?** It's lost with no warning, though Start over asks
-  first. Its tosses could be saved and replayed.
-- **Should a word be judged by its letters?** It goes by a box 74 mm high and by exact patches, so
-  that fonts don't matter. A word that looks readable can be lost to a corner of its box.
-- **Should small flaws be pointed out?** A bare sliver at a corner, or one torn patch on the rim,
-  costs the third star and is easy to miss. Each could have a tag, as a lost word does.
-- **Should torn dough be shown?** It counts in the gauge's grams, even when only scraps are drawn.
-  The gauge could list it apart, or the lips of the holes could thicken.
-- **May two tabs that finish within a few milliseconds lose one result?** A browser has no lock on
-  its storage. A saved record for each game would rule that out.
+- **With exactly two stars, each flaw has a tag.** There's one for each hole, in the overhang too,
+  and torn patches that share an edge or a corner are one hole. There's one for each quarter of the
+  table that has any cloth outside the sheet's rim. Oma names those quarters and counts the holes.
+- **A word is judged by its whole box,** which is 74 mm high, so that fonts don't matter. A lost word
+  has a tag and an outline, and the part that's torn, bare or thick is colored by the exact patches.
+  A ring marks a part that's too small to see.
+- **The gauge says how much of the dough is torn,** rounded up to a whole gram. It and the thickness
+  colors show whole dough under 0.135 mm as Fragile, which still scores.
+- **Grip side reads "center"** while Grip off center is 0%, and keeps its setting.
+- **Mute silences every sound at once,** and Unmute doesn't bring those back.
+
+## Limits
+
+- A half-played game isn't kept over a reload.
+- Two tabs that finish within a few milliseconds of each other may lose one result, since a browser
+  has no lock on its storage.
 
 ## The rules that it keeps
 
