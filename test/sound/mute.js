@@ -37,8 +37,36 @@ async function muteHalfASecondIntoAToss() {
   expect(await hears(0.5), "the next toss is heard")
 }
 
+// A frame's writes to the storage reach the page just as another tab's do.
+async function muteInAnotherTab() {
+  const frame = document.body.appendChild(document.createElement("iframe"))
+  frame.contentWindow.localStorage.setItem("muted", "true")
+  while (!labeled("Unmute")) await pause()
+  frame.remove()
+}
+
+// This game tears at the fourth toss, and words score at the fifth. Nobody listens until a toss is
+// over, so every sound that it made is still playing then.
+async function muteAfterEachTossOfAGame(way, mute) {
+  for (const [i, spin] of [85, 85, 85, 85, 25].entries()) {
+    await toss(40, spin)
+    await untilShown(i < 4 ? `Toss ${i + 2} of 5` : "You lost 9 words to holes.")
+    while (document.querySelector(".results button:disabled")) await pause()
+    const when = `toss ${i + 1}, muted ${way}`
+    expect(await hears(0.125), `${when}: there's something to silence`)
+    await mute()
+    expect(!await hears(0.125), `${when}: every sound stops at once`)
+    await click(labeled("Unmute"))
+    expect(!await hears(3), `${when}: Unmute brings none back`)
+  }
+
+  await click(labeled("Start over"))
+}
+
 async function run() {
   await untilShown("Toss 1 of 5")
+  await muteAfterEachTossOfAGame("here", () => click(labeled("Mute")))
+  await muteAfterEachTossOfAGame("in another tab", muteInAnotherTab)
   await muteHalfASecondIntoAToss()
 }
 
