@@ -16,8 +16,8 @@ or press Escape, to call the toss off. The sliders and the Toss button do the sa
 
 It's written in Stet, whose pages are experimental. It has been tried only in Chromium.
 
-    stet run --watch    # serves it, with Node 22.15 or later
-    stet test           # the page tests need Chromium
+    stet run --watch       # serves it, with Node 22.15 or later
+    stet test --scripts    # needs Chromium, and Python for the test of Mute
     stet prove
 
 ## What the player is shown
@@ -98,8 +98,8 @@ These are **only tested**:
 - A finished game's result is added to the saved bests, which outlast a reload, a worse game and a
   second tab's game. A best that can't be read is dropped, and the others are kept. A save that
   isn't JSON at all counts as no bests.
-
-The tests run the code for the sounds, but nobody has listened to them.
+- Mute, here or in another tab, silences every sound of a game at once, and Unmute brings none back.
+  test/mute.py measures what would reach the speakers, but nobody has listened to it.
 
 ## Where the brief was silent
 

@@ -9,12 +9,28 @@ pub live is_muted = @muting.value
 // A browser allows sound only after a click or a key press, so this is made for the first toss.
 var audio: AudioContext? = none
 
+// Every sound goes out through this. Muting unplugs it for good, and later sounds get a new one.
+var mixer: GainNode? = none
+
 pub fn toggle() { @muting.set(not @is_muted) }
 
-fn speaker() -> AudioContext? {
+// This follows the setting and not the button, since another tab can change it too.
+task silence {
+  run while @is_muted
+
+  if @mixer.take() is some(playing) { playing.disconnect() }
+}
+
+fn speaker() -> GainNode? {
   if @is_muted { return none }
   if @audio is none and window.supports("AudioContext") { @audio = AudioContext() }
-  @audio
+  if @mixer is none and @audio is some(context) {
+    fresh = GainNode(context)
+    fresh.connect(context.destination)
+    @mixer = fresh
+  }
+
+  @mixer
 }
 
 pub fn whoosh(seconds: F64, spin: F64) { hiss(500.0 + 900.0 * spin, 220.0, seconds, rise: 0.25) }
@@ -25,21 +41,23 @@ pub fn rip() { hiss(1600.0, 4200.0, 0.35) }
 
 // The words climb a pentatonic scale, through two octaves. The progress is from 0 to 1.
 pub fn chime(progress: F64) {
-  context = speaker() else return
+  output = speaker() else return
+  context = output.context
   note = (progress * 10.0).to_int_clamped(0, 10)
   semitones = 12 * (note / 5) + [0, 2, 4, 7, 9][note % 5]
   tone = OscillatorNode(context, frequency: 392.0 * (F64(semitones) / 12.0).exp2(), type: :triangle)
-  tone.connect(envelope(context, 0.12, 0.005, 0.4))
+  tone.connect(envelope(output, 0.12, 0.005, 0.4))
   tone.start()
   tone.stop(context.current_time + 0.4)
 }
 
 fn hiss(from_hertz: F64, to_hertz: F64, seconds: F64, rise: F64 = 0.01, loudness: F64 = 0.5) {
-  context = speaker() else return
+  output = speaker() else return
+  context = output.context
   band = BiquadFilterNode(context, type: :bandpass, q: 1.5)
   band.frequency.set_value_at_time(from_hertz, context.current_time)
   band.frequency.exponential_ramp_to_value_at_time(to_hertz, context.current_time + seconds)
-  band.connect(envelope(context, loudness, rise, seconds))
+  band.connect(envelope(output, loudness, rise, seconds))
 
   source = AudioBufferSourceNode(context, buffer: noise(seconds))
   source.connect(band)
@@ -56,11 +74,11 @@ fn noise(seconds: F64) -> AudioBuffer {
   buffer
 }
 
-fn envelope(context: AudioContext, loudness: F64, rise: F64, seconds: F64) -> GainNode {
-  (volume, now) = (GainNode(context), context.current_time)
+fn envelope(output: GainNode, loudness: F64, rise: F64, seconds: F64) -> GainNode {
+  (volume, now) = (GainNode(output.context), output.context.current_time)
   volume.gain.set_value_at_time(0, now)
   volume.gain.linear_ramp_to_value_at_time(loudness, now + rise)
   volume.gain.exponential_ramp_to_value_at_time(0.002, now + seconds)
-  volume.connect(context.destination)
+  volume.connect(output)
   volume
 }
