@@ -96,6 +96,15 @@ test "the help gives the limits, and closes" {
   expect tab.count(css("dialog")) == 0
 }
 
+test "reading the help leaves a half-played game as it was" {
+  set_time_limit(120s)
+  tab = open_game()
+  make_tosses(tab, List.filled(4, toss_of(40, 85, 0, 90)))
+  tab.click("How to play")
+  tab.click("To the kitchen")
+  expect tab.is_visible("Toss 5 of 5") and tab.texts(css(".facts dd"))[3] == "44"
+}
+
 test "the help button is on a narrow phone's screen" {
   set_time_limit(120s)
   tab = open_game()
