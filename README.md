@@ -70,19 +70,21 @@ They're proved against Heron's formula and the weighted averages of the corners,
 These hold for **every handler and task on the page**, including any that's added later. They're
 proved or checked by the compiler, and rest on Stet's experimental model of a page:
 
-- Only Start over, choosing a recipe, Try again and Next recipe start a new game, and nothing else
-  can take a tear away or give a toss back. Each first finds that no game is half played, or else
-  gets a yes.
+- Only Start over, choosing a recipe, Try again and Next recipe make a new game, once the page has
+  loaded. Each first finds that no game is half played, or else gets a yes.
 - Only the Toss button or letting go of a drag uses a toss, and only the flight stretches the dough.
   So aiming and the forecast leave it alone.
 - Only the end of a game and the mute button write to the browser's storage.
 
-The first two cover new code in session.stet too, unless it overwrites the game with an earlier copy
-or with `first_game()`. The first doesn't say how lately the game was looked at, or which question
-got the yes.
+The first two cover new code in session.stet too, even a call of `first_game()`. They don't cover
+putting back a copy of a game that was made before, which is only tested. The first doesn't say how
+lately the game was looked at, or which question got the yes.
 
 These are **only tested**:
 
+- No control puts back an earlier copy of the game. Every page test checks that after each event, and
+  one finds and presses the page's controls, while aiming, in the air and with the score. An event
+  that no test makes would be missed, until the next toss or restart, which checks too and panics.
 - A patch that's found to touch a word really does. It's proved that none is missed.
 - Each recipe's table and its words' boxes, that no word is printed twice, that fresh dough has no
   tears, and that every recipe can earn three stars.

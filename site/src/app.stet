@@ -36,6 +36,9 @@ claim never uses bests.record except [play.finish_game]
 claim never uses Storage.set except [bests.record, sound.toggle]
 
 view Page() {
+  // The first game is made only as the page loads. A claim at the top level can't name a var.
+  claim never uses session.first_game except [session.current]
+
   <main class="light" on.keydown.escape={play.cancel_drag()}>
     <Header/>
     <div class="scene">

@@ -7,12 +7,25 @@ import ./rules/toss { Toss }
 
 pub var current = first_game()
 
+// No proof can say who assigns to a var, as code that put back an earlier game would. So restart,
+// throw and step each leave a copy here, and page tests compare the two after every event.
+var as_last_left = @current
+
+tested claim @current == @as_last_left
+
+// A control that put a game back and then restarted or threw would otherwise cover its tracks.
+fn check_untouched() {
+  if @current != @as_last_left { panic("only restart, throw and step may change the game") }
+}
+
 pub fn first_game() -> Game { Game(:apple) }
 
 pub fn restart(recipe: Recipe) {
   claim @current.recipe == recipe and @current.tosses_made == 0
 
+  check_untouched()
   @current = Game(recipe)
+  @as_last_left = @current
 }
 
 // Returns false if the dough isn't in the player's hands.
@@ -22,7 +35,10 @@ pub fn throw(aim: Toss) -> Bool {
   claim if result { @current.phase is :flying(thrown) and thrown.toss == aim }
   claim @current.tosses_made == old @current.tosses_made + if result { 1 } else { 0 }
 
-  @current.toss(aim)
+  check_untouched()
+  is_thrown = @current.toss(aim)
+  @as_last_left = @current
+  is_thrown
 }
 
 pub fn step() {
@@ -30,6 +46,7 @@ pub fn step() {
   claim @current.tosses_made == old @current.tosses_made
 
   @current.step()
+  @as_last_left = @current
 }
 
 pub fn is_half_played() -> Bool {
