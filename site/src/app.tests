@@ -21,6 +21,18 @@ test "the sliders say what they're set to" {
   expect sliders(tab) == ["10%", "20%", "30%", "near left"]
 }
 
+test "a centered grip has no side, and the slider keeps its setting" {
+  set_time_limit(120s)
+  (bearing, side) = each((90, "right"), (225, "near left"))
+  tab = open_game()
+  set_sliders(tab, toss_of(10, 20, 0, bearing))
+  expect sliders(tab)[3] == "center" and tab.attribute("Grip side", "aria-valuetext") == "center"
+  expect tab.value("Grip side") == "{bearing}"
+  tab.type("Grip off center", "1")
+  expect sliders(tab)[3] == side
+  expect tab.attribute("Grip side", "aria-valuetext") == "{side}, {bearing} degrees"
+}
+
 test "a double click makes one toss" {
   set_time_limit(120s)
   tab = open_game()

@@ -1,7 +1,7 @@
 // The sliders that aim a toss, and the button that makes it.
 import ./play
 import ./rules/game { tosses_per_game }
-import ./rules/toss { Bearing, Grip, Percent, Toss }
+import ./rules/toss { Grip, Percent, Toss }
 import ./session
 import ./wording
 
@@ -28,7 +28,7 @@ pub view Controls() {
       percent={aim.grip.reach}
       on.slide={play.set_grip(Grip { ..play.aim.grip, reach: value })}
     />
-    <SideSlider bearing={aim.grip.bearing}/>
+    <SideSlider grip={aim.grip}/>
     <TossButton/>
   </section>
 }
@@ -71,17 +71,20 @@ view Slider(label: Str, hint: Str, percent: Percent, on.slide: Percent) {
   </label>
 }
 
-view SideSlider(bearing: Bearing) {
+view SideSlider(grip: Grip) {
+  is_centered = grip.reach == 0
+  side = if is_centered { "center" } else { wording.side(grip.bearing) }
+
   <label class="slider">
     <b>"Grip side"</b>
-    <span class="number">{wording.side(bearing)}</span>
+    <span class="number">{side}</span>
     <input
       type="range"
       aria-label="Grip side"
-      aria-valuetext="{wording.side(bearing)}, {bearing} degrees"
+      aria-valuetext={if is_centered { side } else { "{side}, {grip.bearing} degrees" }}
       min="0"
       max="359"
-      value={bearing}
+      value={grip.bearing}
       on.input={play.set_grip(Grip { ..play.aim.grip, bearing: value })}
     />
   </label>

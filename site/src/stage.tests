@@ -53,7 +53,7 @@ test "a drag that starts away from the dough does nothing" {
   tab.pointer_down()
   point_at(tab, 800.0, 300.0)
   tab.pointer_up()
-  expect tosses_made(tab) == 0 and sliders(tab) == ["40%", "45%", "0%", "right"]
+  expect tosses_made(tab) == 0 and sliders(tab) == ["40%", "45%", "0%", "center"]
 }
 
 test "a drag that's overtaken by the Toss button doesn't toss again" {
