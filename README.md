@@ -51,6 +51,8 @@ These are **proved**, for calls that return without a panic:
 - **A patch tears exactly when it gets thinner than 0.10 mm,** at any step of a flight. A game
   can't begin with a tear in dough that's thick enough, either.
 - **A tear stays** for the rest of the game.
+- **A game's total weight never changes, and its torn weight never falls.** The torn weight is that
+  of the torn patches, rounded up to a gram. That the gauge prints those two is only tested.
 - **A word scores once, and only under unbroken dough thinner than 0.30 mm.** Every point of its box
   has to be under the sheet, and none may be in a patch that's torn, thicker or turned over. A
   covered word does score, unless such a patch is found to touch it. There's one verdict for each

@@ -111,6 +111,8 @@ button.big { min-height: 2.75rem; font-size: 1.05rem; font-weight: 600; }
 .facts { display: grid; grid-template-columns: 6fr 6fr 3fr; gap: 0.3rem 0.5rem; margin: 0; line-height: 1.25; }
 .facts div { display: block; grid-column: auto; }
 .facts dd { margin: 0; font-weight: 600; font-variant-numeric: tabular-nums; white-space: nowrap; }
+.facts .weight { grid-row: span 2; }
+.facts .weight dd { white-space: normal; }
 
 .results { outline: none; }
 .results .row > button { flex: 1; }

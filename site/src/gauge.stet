@@ -1,6 +1,6 @@
 // Posts the two limits, and shows how the dough stands between them.
 import ./drawing/thickness_map { shade_of }
-import ./rules/rolling { volume_per_gram }
+import ./rules/game { Game }
 import ./rules/sheet { reading_limit, tear_limit }
 import ./rules/survey { Survey, band_of }
 import ./session
@@ -16,7 +16,7 @@ pub view Gauge() {
     <dl class="facts">
       <div><dt>"Thickness"</dt><dd>{thickness_range(@measured)}</dd></div>
       <div><dt>"Sheet"</dt><dd>{centimeters(@measured.size_mm)}</dd></div>
-      <div><dt>"Dough"</dt><dd>"{session.current.dough.volume() / volume_per_gram} g"</dd></div>
+      <div class="weight"><dt>"Dough"</dt><dd>{weight(session.current)}</dd></div>
       <div><dt>"Torn patches"</dt><dd>"{session.current.dough.torn_count()}"</dd></div>
       <div>
         <dt>"Table"</dt><dd>{centimeters(session.current.recipe.table_top().size_mm())}</dd>
@@ -31,6 +31,11 @@ pub view Gauge() {
 fn thickness_range(measured: Survey) -> Text {
   (some(thinnest), some(thickest)) = (measured.thinnest, measured.thickest) else return "all torn"
   "{millimeters(thinnest.thickness)}–{millimeters(thickest.thickness)} mm"
+}
+
+fn weight(game: Game) -> Text {
+  if game.dough.torn_count() == 0 { return "{game.grams()} g" }
+  "{game.grams()} g, {game.torn_grams()} g of it torn"
 }
 
 const bar_width = 9

@@ -1,6 +1,6 @@
 import test_tabs { BrowserTab, css }
 import ./rules/plays { perfect_tosses, tearing_tosses, toss_of }
-import ./steps { color_at, make_tosses, open_game }
+import ./steps { color_at, make_tosses, open_game, sliders }
 
 with test_tabs
 
@@ -27,10 +27,25 @@ test "tears are counted, stay through the next toss, and take no dough away" {
   set_time_limit(120s)
   tab = open_game()
   make_tosses(tab, tearing_tosses()[..4])
-  torn = plays.played(:apple, tearing_tosses()[..4]).dough.torn_count()
-  expect torn > 0 and facts(tab)[2..4] == ["330 g", "{torn}"]
+  expect facts(tab)[2..4] == ["330 g, 12 g of it torn", "44"]
   make_tosses(tab, [toss_of(0, 0, 0, 90)])
-  expect facts(tab)[2..4] == ["330 g", "{torn}"]
+  expect facts(tab)[2..4] == ["330 g, 12 g of it torn", "44"]
+}
+
+test "the torn weight fits in the gauge, and goes with a new game" {
+  set_time_limit(120s)
+  tab = open_game()
+  tab.click(css("#recipe-cheese"))
+  make_tosses(tab, [toss_of(100, 63, 36, 70), toss_of(100, 100, 82, 70)])
+  expect facts(tab)[2] == "320 g, 11 g of it torn"
+  for width in [320, 390, 1280] {
+    tab.resize(width, 720)
+    expect not tab.overflows_horizontally(css("html, .gauge, .weight dd"))
+  }
+
+  tab.click("Start over")
+  tab.click("Throw it away")
+  expect facts(tab)[2] == "320 g" and sliders(tab)[3] == "center"
 }
 
 test "the map shows thick dough brown, and readable dough green" {

@@ -24,6 +24,8 @@ pub type Game {
     :scored(_) => @tosses_made == 5
   }
   claim every method { carries_on(old self, self) }
+  // The gauge's total weight never changes, and its torn weight never falls.
+  claim every method { @grams() == old @grams() and @torn_grams() >= old @torn_grams() }
   // The count goes up by one when the dough leaves the player's hands, and at no other time.
   claim every method {
     @tosses_made
@@ -116,6 +118,15 @@ pub fn Game.step(edit self) {
 fn Game.phase_on_landing(self) -> Phase {
   if not @is_out_of_tosses() { return :aiming }
   :scored(score_of(@dough, @recipe.words(), @recipe.table_top()))
+}
+
+pub fn Game.grams(self) -> Int { @dough.volume() / volume_per_gram }
+
+// This rounds up, so that even one torn patch shows.
+pub fn Game.torn_grams(self) -> Int {
+  claim (result - 1) * volume_per_gram < @dough.torn_volume() <= result * volume_per_gram
+
+  @dough.torn_volume().ceil_div(volume_per_gram)
 }
 
 pub fn Game.is_out_of_tosses(self) -> Bool { @tosses_made == tosses_per_game }

@@ -59,6 +59,10 @@ fn Patch.stretched(self, points: [Point]) -> Patch {
 
 pub fn Sheet.volume(self) -> Int { @patches.sum(patch => Int(patch.volume)) }
 
+pub fn Sheet.torn_volume(self) -> Int {
+  @patches.sum(patch => if patch.is_torn { Int(patch.volume) } else { 0 })
+}
+
 pub fn Sheet.torn_count(self) -> Int { @patches.count(patch => patch.is_torn) }
 
 pub fn Sheet.unbroken(self) -> List<Patch> { @patches.filter(patch => not patch.is_torn) }
