@@ -1,8 +1,8 @@
 // Posts the two limits, and shows how the dough stands between them.
-import ./drawing/thickness_map { shade_of }
+import ./drawing/thickness_map { Shade, shade_of }
 import ./rules/game { Game }
 import ./rules/sheet { reading_limit, tear_limit }
-import ./rules/survey { Survey, band_of }
+import ./rules/survey { Survey, band_of, warning_limit }
 import ./session
 import ./wording { centimeters, millimeters }
 
@@ -39,18 +39,20 @@ fn weight(game: Game) -> Text {
 }
 
 const bar_width = 9
+const fragile_width = band_of(warning_limit) * bar_width
 const readable_width = band_of(reading_limit) * bar_width
 const baseline = 70
 
 view Histogram(measured: Survey) {
   largest = max(measured.areas.max() else 0, 1)
 
-  <svg viewBox="-92 0 335 72" role="group" aria-label="How much of the sheet has each thickness">
+  <svg viewBox="-92 0 335 84" role="group" aria-label="How much of the sheet has each thickness">
     <rect class="tears" x="-92" width="92" height={baseline}/>
     <rect class="readable" width={readable_width} height={baseline}/>
     <Limit x={-88} name="Tears" microns={tear_limit}/>
     <Limit x={4} name="Readable" microns={reading_limit}/>
     <text x={readable_width + 6} y="15" font-weight="bold">"Too thick"</text>
+    <Fragile shade={shade_of(0, measured)}/>
     for band, area in measured.areas key band {
       if area == 0 { continue }
       shade = shade_of(band, measured)
@@ -72,5 +74,20 @@ view Limit(x: Int, name: Str, microns: Int) {
   <g class="limit">
     <text x={x} y="15" font-weight="bold">{name}</text>
     <text x={x} y="29">"under {millimeters(microns)} mm"</text>
+  </g>
+}
+
+// This band is part of the readable zone, so it's named from below.
+view Fragile(shade: Shade) {
+  <g class="fragile">
+    <rect
+      y={baseline + 3}
+      width={fragile_width}
+      height="9"
+      fill="hsl({shade.hue} {shade.saturation}% {shade.lightness}%)"
+    />
+    <text x={fragile_width + 4} y={baseline + 12}>
+      <tspan font-weight="bold">"Fragile"</tspan>", but it scores"
+    </text>
   </g>
 }

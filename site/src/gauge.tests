@@ -62,6 +62,23 @@ test "the map shows thick dough brown, and readable dough green" {
   expect plain.r > plain.g
 }
 
+test "dough that's close to tearing is named Fragile, and is violet on the gauge and the map" {
+  set_time_limit(120s)
+  tab = open_game()
+  make_tosses(tab, tearing_tosses())
+  tab.click("Color the dough by thickness")
+  expect tab.texts(css(".fragile tspan")) == ["Fragile"]
+  band = tab.bounding_box(css(".fragile rect"))
+  is_above = tab.bounding_boxes(css(".bar")).map(bar => band.x <= bar.x < band.x + band.width)
+  expect is_above[..4] == [true, true, true, false]
+  expect tab.count(css(`.bar[fill^="hsl(262 "]`)) == 3
+  expect tab.count(css(`.fragile [fill^="hsl(262 "]`)) == 1
+
+  // This is the lip of the hole.
+  lip = color_at(tab, 610.0, 200.0)
+  expect lip.b > lip.r + 30 and lip.r > lip.g
+}
+
 test "even the thickest lump is on the gauge" {
   set_time_limit(120s)
   tab = open_game()

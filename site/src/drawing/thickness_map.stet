@@ -7,10 +7,11 @@ import ./pose { Pose }
 
 pub data Shade { hue: Int, saturation: Int = 58, lightness: Int }
 
-// Red is about to tear, green can be read through, and brown is too thick. The browns are spread
-// over the dough that there is, so the lumps stand out from the first toss on.
+// Violet and green can be read through, though violet is fragile, and brown is too thick. Red is
+// kept for tears. The browns are spread over the dough that there is, so the lumps stand out from
+// the first toss on.
 pub fn shade_of(band: Int, measured: Survey) -> Shade {
-  if bands[band] < warning_limit { return Shade { hue: 6, lightness: 46 + 6 * band } }
+  if bands[band] < warning_limit { return Shade { hue: 262, lightness: 56 + 6 * band } }
   if bands[band] < reading_limit {
     return Shade { hue: 160, saturation: 36, lightness: 86 - 6 * band }
   }

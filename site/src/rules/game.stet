@@ -25,7 +25,9 @@ pub type Game {
   }
   claim every method { carries_on(old self, self) }
   // The gauge's total weight never changes, and its torn weight never falls.
-  claim every method { @grams() == old @grams() and @torn_grams() >= old @torn_grams() }
+  claim every method {
+    @grams() == old @grams() and @torn_grams() >= old @torn_grams()
+  }
   // The count goes up by one when the dough leaves the player's hands, and at no other time.
   claim every method {
     @tosses_made
