@@ -3,6 +3,7 @@ import vectors { vec2 }
 import ./game { Game }
 import ./recipe { Recipe }
 import ./rolling { Ball, roll_out }
+import ./score { Score }
 import ./sheet { Patch, Sheet }
 import ./toss { Bearing, Grip, Percent, Toss }
 
@@ -35,6 +36,14 @@ pub fn perfect_tosses(recipe: Recipe) -> List<Toss> {
   }
 
   choices.map(((lift, spin, reach, bearing)) => toss_of(lift, spin, reach, bearing))
+}
+
+// These are all but the last of the apple's perfect tosses, and then the one that's given.
+pub fn opening_then(last: Toss) -> List<Toss> { perfect_tosses(:apple)[..4] + [last] }
+
+pub fn final_score(game: Game) -> Score {
+  :scored(result) = game.phase else panic("the game isn't over")
+  result
 }
 
 // On the apple dough, the fourth of these tears one large hole, just right of the middle.

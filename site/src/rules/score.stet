@@ -1,5 +1,6 @@
 // What a sheet is worth, once it has been draped over the table.
 import ./cover { find_gap, percent_sampled }
+import ./flaws { Flaws, flaws_of }
 import ./geometry { Box }
 import ./reading { Verdict, can_be_read, verdict_on }
 import ./recipe { Word }
@@ -7,8 +8,13 @@ import ./sheet { Sheet }
 
 pub const points_per_word = 10
 
-// There's one verdict for each word, in the recipe's order.
-pub data Score { verdicts: List<Verdict>, percent_covered: Int, is_whole: Bool }
+// There's one verdict for each word, in the recipe's order. The flaws are what cost the third star.
+pub data Score {
+  verdicts: List<Verdict>,
+  percent_covered: Int,
+  is_whole: Bool,
+  flaws: Flaws = Flaws {},
+}
 
 pub fn score_of(dough: Sheet, words: [Word], table_top: Box) -> Score {
   claim result.verdicts.size == words.size
@@ -24,11 +30,18 @@ pub fn score_of(dough: Sheet, words: [Word], table_top: Box) -> Score {
   // Three stars are for a flawless sheet, and a flawless sheet gets them.
   claim (result.stars() == 3) == is_flawless(dough, words, table_top)
 
-  Score {
+  // Two stars always come with a flaw to point out, and no other score does.
+  claim (result.stars() == 2) == not result.flaws.is_empty()
+  claim if result.stars() == 2 { result.flaws == flaws_of(dough, table_top) }
+
+  var score = Score {
     verdicts: words.map(word => verdict_on(word, dough)),
     percent_covered: percent_covered(dough, table_top),
     is_whole: dough.torn_count() == 0,
   }
+
+  if score.stars() == 2 { score.flaws = flaws_of(dough, table_top) }
+  score
 }
 
 spec fn is_flawless(dough: Sheet, words: [Word], table_top: Box) -> Bool {
