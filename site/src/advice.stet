@@ -1,4 +1,5 @@
 // What Oma says, as she watches over the player's shoulder.
+import ./rules/flaws { Flaws }
 import ./rules/game { Game }
 import ./rules/geometry { Box, Vector }
 import ./rules/reading { Verdict }
@@ -58,9 +59,7 @@ fn review(result: Score) -> Text {
     return "You could read a love letter through that. Fetch the butter!"
   }
 
-  if result.stars() == 2 {
-    return "For a third star, cover the whole table without a single tear."
-  }
+  if result.stars() == 2 { return "You lost the third star {blame(result.flaws)}." }
 
   reasons = [(Verdict.thick, "thick dough"), (Verdict.torn, "holes"), (Verdict.bare, "bare cloth")]
   var losses = List<Text>()
@@ -71,4 +70,16 @@ fn review(result: Score) -> Text {
 
   last = losses.pop() else panic("under two stars, a word was lost")
   if losses.is_empty() { "You lost {last}." } else { "You lost {losses.join(", ")}, and {last}." }
+}
+
+fn blame(found: Flaws) -> Text {
+  var reasons = List<Text>(), quarters = found.bare.map(spot => spot.quarter.label)
+  if found.holes.size == 1 { reasons.push("to one hole") }
+  if found.holes.size > 1 { reasons.push("to {found.holes.size} holes") }
+  if quarters.pop() is some(last) {
+    others = if quarters.is_empty() { "" } else { "{quarters.join(", ")} and " }
+    reasons.push("to bare cloth at the {others}{last}")
+  }
+
+  reasons.join(", and ")
 }

@@ -1,5 +1,6 @@
 import vectors { vec2 }
-import ./rules/plays { perfect_tosses, played, tearing_tosses, toss_of }
+import ./rules/flaws { BareSpot }
+import ./rules/plays { opening_then, perfect_tosses, played, tearing_tosses, toss_of }
 import ./rules/recipe { Recipe }
 import ./rules/rolling { Ball, roll_out }
 
@@ -32,4 +33,20 @@ test "she counts the lost words by their reasons" {
   }
 
   expect review(result) == "You lost 2 words to thick dough, and 1 word to bare cloth."
+}
+
+test "with two stars, she mentions only the kind of flaw that's there" {
+  expect advice_on(played(:apple, opening_then(toss_of(50, 23, 5, 45))), false)
+    == "You lost the third star to bare cloth at the far right, near left and near right."
+  expect advice_on(played(:apple, opening_then(toss_of(50, 55, 100, 45))), true)
+    == "You lost the third star to one hole."
+}
+
+test "she gives both kinds when there are both" {
+  found = Flaws {
+    holes: List.filled(3, sheet.Patch { a: 0, b: 1, c: 2, volume: 1, is_torn: true }),
+    bare: [BareSpot { quarter: :far_left, at: geometry.Point { x: -1, y: -1 } }],
+  }
+
+  expect blame(found) == "to 3 holes, and to bare cloth at the far left"
 }
