@@ -1,5 +1,5 @@
 import test_tabs { BrowserTab, TestColor, becomes_true, css, wait }
-import ./rules/plays { perfect_tosses, tearing_tosses, toss_of }
+import ./rules/plays { opening_then, perfect_tosses, tearing_tosses, toss_of }
 import ./steps { color_at, make_tosses, open_game, shows_cloth }
 
 with test_tabs
@@ -25,6 +25,35 @@ test "a perfect sheet scores every word and the whole table" {
   for (x, y) in [(90.0, 125.0), (910.0, 125.0), (570.0, 365.0), (70.0, 640.0), (930.0, 640.0)] {
     expect not shows_cloth(tab, x, y)
   }
+}
+
+fn is_bare_tag(color: TestColor) -> Bool { (color.r, color.g, color.b) == (39, 87, 138) }
+
+// The tests of the layout say where each tag goes. This is beside its letters.
+fn tags_shown(tab: BrowserTab) -> Text {
+  places = [(934.0, 62.0), (66.0, 700.0), (934.0, 700.0), (848.0, 63.0)]
+  places
+    .map(((x, y)) => {
+      color = color_at(tab, x - 52.0, y)
+      if is_bare_tag(color) { "bare" } else if is_hole_tag(color) { "hole" } else { "-" }
+    })
+    .join(" ")
+}
+
+test "what cost the third star is tagged, with the thickness colors on or off" {
+  set_time_limit(240s)
+  (last, points, tags, weight) = each(
+    (toss_of(50, 23, 5, 45), "369", "bare bare bare -", "330 g"),
+    (toss_of(50, 55, 100, 45), "370", "- - - hole", "330 g, 2 g of it torn"),
+    (toss_of(50, 30, 5, 45), "370", "- - - -", "330 g"),
+  )
+
+  tab = open_game()
+  make_tosses(tab, opening_then(last))
+  expect tab.texts(css(".total dd, .weight dd")) == [points, weight]
+  expect tags_shown(tab) == tags
+  tab.click("Color the dough by thickness")
+  expect tags_shown(tab) == tags
 }
 
 test "a hole shows the cloth, and costs the words that it touches" {

@@ -9,10 +9,12 @@ import ../rules/swipe { Swipe }
 import ../rules/toss { share }
 import ./camera { picture_height, picture_width }
 import ./cloth
+import ./flaw_tags { FlawTag, tag_size, text_size }
 import ./painter { Painter }
 import ./pose { Pose, held_height }
 
 const red = "#a8321f"
+const blue = "#27578a"
 
 // An arrow winds further round the grip as the spin rises.
 pub fn draw_grip(painter: Painter, pose: Pose) {
@@ -72,9 +74,51 @@ pub fn draw_verdict(painter: Painter, word: Word, verdict: Verdict) {
   match verdict {
     :legible => cloth.draw_word(painter, word, "rgb(62 30 8 / 0.62)")
     :torn => draw_tag(painter, "hole", spot, red)
-    :bare => draw_tag(painter, "bare", spot, "#27578a")
+    :bare => draw_tag(painter, "bare", spot, blue)
     :thick => draw_tag(painter, "thick", spot, "#8a6425")
   }
+}
+
+// The pointers go first, so that none crosses a tag's letters.
+pub fn draw_flaw_tags(painter: Painter, tags: [FlawTag]) {
+  pen = painter.pen
+  pen.stroke_style = "#fffaf0"
+  pen.line_width = 5
+  for tag in tags {
+    along = (tag.spot - tag.middle).normalize_or_zero()
+    (across, corner) = (vec2(-along.y, along.x) * 18.0, tag.middle - tag_size * 0.5)
+
+    // The tip stops just short, so as not to hide a speck.
+    pen.begin_path()
+    for at in [tag.middle - across, tag.spot - along * 4.0, tag.middle + across] {
+      pen.line_to(at.x, at.y)
+    }
+
+    pen.close_path()
+    pen.round_rect(corner.x, corner.y, tag_size.x, tag_size.y, tag_size.y / 2.0)
+    pen.stroke()
+    pen.fill_style = color_of(tag)
+    pen.fill()
+  }
+
+  pen.font = "600 {text_size}px system-ui, sans-serif"
+  for tag in tags {
+    corner = tag.middle - tag_size * 0.5
+    painter.block(
+      color_of(tag),
+      corner.x,
+      corner.y,
+      tag_size.x,
+      tag_size.y,
+      rounding: tag_size.y / 2.0,
+    )
+    pen.fill_style = "#fffaf0"
+    pen.fill_text(tag.kind.name, tag.middle.x, tag.middle.y, tag_size.x - 20.0)
+  }
+}
+
+fn color_of(tag: FlawTag) -> Str {
+  if tag.kind == :hole { red } else { blue }
 }
 
 pub fn draw_tag(painter: Painter, text: Str, spot: Vector, color: Str, size: F64 = 15.0) {

@@ -104,6 +104,9 @@ pub fn Pose.place(self, flat: Vector) -> Place {
   vec3(spun.x, spun.y, height).mix(draped(flat, @table_corner), @draping())
 }
 
+// Returns where this part of the sheet is in the picture.
+pub fn Pose.spot_of(self, flat: Vector) -> Vector { @camera().project(@place(flat)) }
+
 // The sheet makes whole turns, so it comes down facing the way that it was aimed.
 fn Pose.spun(self, flat: Vector) -> Vector {
   turns = (share(@toss.spin) * 3.0).ceil() * (@progress() * pi / 2.0).sin()

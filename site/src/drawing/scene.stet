@@ -6,6 +6,7 @@ import ../rules/swipe { Swipe }
 import ./camera { Camera, picture_height, picture_width }
 import ./cloth
 import ./dough
+import ./flaw_tags
 import ./flour
 import ./hands
 import ./kitchen
@@ -47,6 +48,8 @@ pub fn draw(pen: CanvasRenderingContext2D, scene: Scene) {
     for i, word in game.recipe.words()[..scene.words_marked] {
       marks.draw_verdict(painter, word, score.verdicts[i])
     }
+
+    marks.draw_flaw_tags(painter, flaw_tags.tags_for(score.flaws, game, pose))
   }
 }
 
