@@ -83,7 +83,7 @@ fn cut_at_corner(box: Box, shapes: [Triangle]) -> (Box, Box)? {
   none
 }
 
-fn halves(box: Box) -> (Box, Box) {
+pub fn halves(box: Box) -> (Box, Box) {
   proved require box.left <= box.right, box.top <= box.bottom
   claim is_made_of(box, result.0, result.1)
 

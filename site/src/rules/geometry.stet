@@ -75,6 +75,8 @@ pub fn Box.overlaps(self, other: Box) -> Bool {
 
 pub fn Box.middle(self) -> Vector { Point { x: @left + @right, y: @top + @bottom }.in_mm() * 0.5 }
 
+pub fn Box.length(self) -> Int { max(@right - @left, @bottom - @top) }
+
 pub fn Box.size_mm(self) -> Vector { Point { x: @right - @left, y: @bottom - @top }.in_mm() }
 
 fn Triangle.bounds(self) -> Box {

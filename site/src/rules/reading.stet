@@ -33,7 +33,7 @@ pub fn verdict_on(word: Word, dough: Sheet) -> Verdict {
 
 // A patch that's turned over is in a fold, where there's more than one layer. No toss is known to
 // make one, but the flight isn't proved not to.
-fn is_opaque(patch: Patch, dough: Sheet) -> Bool {
+pub fn is_opaque(patch: Patch, dough: Sheet) -> Bool {
   patch.is_too_thick(dough.points) or patch.shape(dough.points).is_turned_over()
 }
 

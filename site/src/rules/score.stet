@@ -2,23 +2,31 @@
 import ./cover { find_gap, percent_sampled }
 import ./flaws { Flaws, flaws_of }
 import ./geometry { Box }
+import ./loss { Loss, loss_of }
 import ./reading { Verdict, can_be_read, verdict_on }
 import ./recipe { Word }
 import ./sheet { Sheet }
 
 pub const points_per_word = 10
 
-// There's one verdict for each word, in the recipe's order. The flaws are what cost the third star.
+// The verdicts and the losses each have one item for each word, in the recipe's order. The flaws
+// are what cost the third star.
 pub data Score {
   verdicts: List<Verdict>,
   percent_covered: Int,
   is_whole: Bool,
+  losses: List<Loss?> = [],
   flaws: Flaws = Flaws {},
 }
 
 pub fn score_of(dough: Sheet, words: [Word], table_top: Box) -> Score {
   claim result.verdicts.size == words.size
   claim every i, word in words { result.verdicts[i] == verdict_on(word, dough) }
+  claim result.losses.size == words.size
+  claim every i, word in words {
+    result.losses[i] == loss_of(word, verdict_on(word, dough), dough)
+  }
+
   claim result.percent_covered == percent_covered(dough, table_top)
   claim result.is_whole == every patch in dough.patches { not patch.is_torn }
 
@@ -34,8 +42,10 @@ pub fn score_of(dough: Sheet, words: [Word], table_top: Box) -> Score {
   claim (result.stars() == 2) == not result.flaws.is_empty()
   claim if result.stars() == 2 { result.flaws == flaws_of(dough, table_top) }
 
+  verdicts = words.map(word => verdict_on(word, dough))
   var score = Score {
-    verdicts: words.map(word => verdict_on(word, dough)),
+    losses: List.filled_by(words.size, i => loss_of(words[i], verdicts[i], dough)),
+    verdicts,
     percent_covered: percent_covered(dough, table_top),
     is_whole: dough.torn_count() == 0,
   }
