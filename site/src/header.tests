@@ -92,6 +92,7 @@ test "the help gives the limits, and closes" {
   tab.click("How to play")
   expect tab.has_text(css("dialog"), "tears for good under 0.10 mm")
   expect tab.has_text(css("dialog"), "thinner than 0.30 mm")
+  expect tab.has_text(css("dialog"), "The whole box round a word counts")
   tab.click("To the kitchen")
   expect tab.count(css("dialog")) == 0
 }

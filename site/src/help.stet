@@ -25,6 +25,7 @@ pub view Help(on.close) {
         "A word scores {points_per_word} if all of it is under unbroken dough thinner than "
         "{millimeters(reading_limit)} mm. Each percent of the table that's covered scores 1."
       </li>
+      <li>"The whole box round a word counts, even a corner with no letter in it."</li>
       <li>
         "Half the words earn a star, and all earn two. For three, also cover the table with no tears."
       </li>

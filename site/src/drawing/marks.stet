@@ -3,18 +3,15 @@ import browser
 import math { pi, tau }
 import vectors { vec2, vec3 }
 import ../rules/geometry { Vector }
-import ../rules/reading { Verdict }
-import ../rules/recipe { Word }
 import ../rules/swipe { Swipe }
 import ../rules/toss { share }
 import ./camera { picture_height, picture_width }
-import ./cloth
 import ./flaw_tags { FlawTag, tag_size, text_size }
 import ./painter { Painter }
 import ./pose { Pose, held_height }
 
-const red = "#a8321f"
-const blue = "#27578a"
+pub const red = "#a8321f"
+pub const blue = "#27578a"
 
 // An arrow winds further round the grip as the spin rises.
 pub fn draw_grip(painter: Painter, pose: Pose) {
@@ -65,18 +62,6 @@ pub fn draw_drag(painter: Painter, drag: Swipe) {
 
   caption = "Lift {toss.lift}%, spin {toss.spin}%. Let go to toss."
   draw_tag(painter, caption, caption_spot, red, size: 26)
-}
-
-// A word that scores is inked in, and any other is tagged with the reason.
-pub fn draw_verdict(painter: Painter, word: Word, verdict: Verdict) {
-  middle = word.box.middle()
-  spot = painter.camera.project(vec3(middle.x, middle.y + 34.0, 0.0))
-  match verdict {
-    :legible => cloth.draw_word(painter, word, "rgb(62 30 8 / 0.62)")
-    :torn => draw_tag(painter, "hole", spot, red)
-    :bare => draw_tag(painter, "bare", spot, blue)
-    :thick => draw_tag(painter, "thick", spot, "#8a6425")
-  }
 }
 
 // The pointers go first, so that none crosses a tag's letters.

@@ -14,6 +14,7 @@ import ./marks
 import ./painter { Painter }
 import ./pose { Pose }
 import ./thickness_map
+import ./verdicts
 
 pub data Scene {
   game: Game,
@@ -45,10 +46,7 @@ pub fn draw(pen: CanvasRenderingContext2D, scene: Scene) {
 
   if scene.drag is some(drag) { marks.draw_drag(painter, drag) }
   if game.phase is :scored(score) {
-    for i, word in game.recipe.words()[..scene.words_marked] {
-      marks.draw_verdict(painter, word, score.verdicts[i])
-    }
-
+    verdicts.draw_verdicts(painter, game.recipe.words()[..scene.words_marked], score)
     marks.draw_flaw_tags(painter, flaw_tags.tags_for(score.flaws, game, pose))
   }
 }
