@@ -113,6 +113,7 @@ button.big { min-height: 2.75rem; font-size: 1.05rem; font-weight: 600; }
 .facts dd { margin: 0; font-weight: 600; font-variant-numeric: tabular-nums; white-space: nowrap; }
 .facts .weight { grid-row: span 2; }
 .facts .weight dd { white-space: normal; }
+.facts .weight span { white-space: nowrap; }
 
 .results { outline: none; }
 .results .row > button { flex: 1; }

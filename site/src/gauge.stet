@@ -16,7 +16,7 @@ pub view Gauge() {
     <dl class="facts">
       <div><dt>"Thickness"</dt><dd>{thickness_range(@measured)}</dd></div>
       <div><dt>"Sheet"</dt><dd>{centimeters(@measured.size_mm)}</dd></div>
-      <div class="weight"><dt>"Dough"</dt><dd>{weight(session.current)}</dd></div>
+      <Weight game={session.current}/>
       <div><dt>"Torn patches"</dt><dd>"{session.current.dough.torn_count()}"</dd></div>
       <div>
         <dt>"Table"</dt><dd>{centimeters(session.current.recipe.table_top().size_mm())}</dd>
@@ -33,9 +33,14 @@ fn thickness_range(measured: Survey) -> Text {
   "{millimeters(thinnest.thickness)}–{millimeters(thickest.thickness)} mm"
 }
 
-fn weight(game: Game) -> Text {
-  if game.dough.torn_count() == 0 { return "{game.grams()} g" }
-  "{game.grams()} g, {game.torn_grams()} g of it torn"
+view Weight(game: Game) {
+  <div class="weight">
+    <dt>"Dough"</dt>
+    <dd>
+      "{game.grams()} g"
+      if game.dough.torn_count() > 0 { ", " <span>"{game.torn_grams()} g"</span> " of it torn" }
+    </dd>
+  </div>
 }
 
 const bar_width = 9
