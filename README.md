@@ -63,6 +63,11 @@ These are **proved**, for calls that return without a panic:
   of its square centimeters whose middles are under unbroken dough, rounded down, and at most 99.
 - **Half the words earn a star, and all of them two.** The third is earned just when the table is
   also wholly covered and no patch is torn.
+- **A two-star score lists at least one flaw, and no other score lists any.** Each hole that it lists
+  is a torn patch, and it lists some if any patch is torn. It lists one spot in just those quarters
+  that have a point outside the rim, and the spot is such a point.
+- **The part that's found for a lost word is just the points of its box that are torn, bare or
+  thick,** as its verdict says. A ring's spot is in the box, and is found to touch that part.
 - **Adding a result to the bests lowers none.** Its recipe keeps the higher points and the higher
   stars, and the other recipes' stay as they were.
 
@@ -79,15 +84,19 @@ proved or checked by the compiler, and rest on Stet's experimental model of a pa
 - Only the end of a game and the mute button write to the browser's storage.
 
 The first two cover new code in session.stet too, even a call of `first_game()`. They don't cover
-putting back a copy of a game that was made before, which is only tested. The first doesn't say how
-lately the game was looked at, or which question got the yes.
+putting back an earlier copy of a game, or one that's kept in a constant, which is only tested. The
+first doesn't say how lately the game was looked at, or which question got the yes.
 
 These are **only tested**:
 
 - No control puts back an earlier copy of the game. Every page test checks that after each event, and
   one finds and presses the page's controls, while aiming, in the air and with the score. An event
   that no test makes would be missed, until the next toss or restart, which checks too and panics.
-- A patch that's found to touch a word really does. It's proved that none is missed.
+- A patch that's found to touch a word, or a ring's spot, really does. It's proved that none is
+  missed.
+- Torn patches are grouped into the right holes, and the quarters have the right names.
+- The tags, outlines, colors and rings are drawn where the score says, and the letters keep their
+  contrast. A flaw's tag is inside the picture, and up to twelve hide neither a flaw nor each other.
 - Each recipe's table and its words' boxes, that no word is printed twice, that fresh dough has no
   tears, and that every recipe can earn three stars.
 - The flight: what lift, spin and grip do, that some of the stretch springs back, and that thin
@@ -113,6 +122,9 @@ These are **only tested**:
 - A word under a fold would count as under thick dough, though no toss is known to make one.
 - Try again and Next recipe wait the two or three seconds that it takes to mark the words, so that a
   late click on Toss can't wipe the score. Start over doesn't wait.
+- A part is too small to see if halving its word's box finds no piece 16 mm long that it fills. A
+  word gets one ring at most, and its tag moves down if it would hide that.
+- A "bare" tag points at the table's corner if that's bare, and otherwise at another bare spot.
 - A grip that falls in a hole slides to the nearest dough.
 - Holes are drawn with rounded corners, and thickness is blended between patches. "Color the dough
   by thickness" shows the exact patches that are scored.
@@ -122,7 +134,7 @@ These are **only tested**:
 In site/src, rules/ has the game, with no vars or views. Begin with sheet.stet, flight.stet and
 game.stet. drawing/ paints a game on the canvas, starting from scene.stet. session.stet holds the
 game, play.stet aims and flies a toss, and app.stet has the claims about the whole page. The other
-files are its parts.
+files are its parts. test/ has the script that listens to Mute.
 
 The page uses Stet's look, icons, dialog and tooltips. It leaves out these parts:
 
