@@ -25,9 +25,9 @@ It's written in Stet, whose pages are experimental. It has been tried only in Ch
 - **With exactly two stars, each flaw has a tag.** There's one for each hole, in the overhang too,
   and torn patches that share an edge or a corner are one hole. There's one for each quarter of the
   table that has any cloth outside the sheet's rim. Oma names those quarters and counts the holes.
-- **A word is judged by its whole box,** which is 74 mm high, so that fonts don't matter. A lost word
-  has a tag and an outline, and the part that's torn, bare or thick is colored by the exact patches.
-  A ring marks a part that's too small to see.
+- **A word is judged by its whole box,** which is 74 mm high, so that fonts don't matter. A lost
+  word has a tag and an outline, and the part that's torn, bare or thick is colored by the exact
+  patches. A ring marks a part that's too small to see.
 - **The gauge says how much of the dough is torn,** rounded up to a whole gram. It and the thickness
   colors show whole dough under 0.135 mm as Fragile, which still scores.
 - **Grip side reads "center"** while Grip off center is 0%, and keeps its setting.
@@ -63,9 +63,9 @@ These are **proved**, for calls that return without a panic:
   of its square centimeters whose middles are under unbroken dough, rounded down, and at most 99.
 - **Half the words earn a star, and all of them two.** The third is earned just when the table is
   also wholly covered and no patch is torn.
-- **A two-star score lists at least one flaw, and no other score lists any.** Each hole that it lists
-  is a torn patch, and it lists some if any patch is torn. It lists one spot in just those quarters
-  that have a point outside the rim, and the spot is such a point.
+- **A two-star score lists at least one flaw, and no other score lists any.** Each hole that it
+  lists is a torn patch, and it lists some if any patch is torn. It lists one spot in just those
+  quarters that have a point outside the rim, and the spot is such a point.
 - **The part that's found for a lost word is just the points of its box that are torn, bare or
   thick,** as its verdict says. A ring's spot is in the box, and is found to touch that part.
 - **Adding a result to the bests lowers none.** Its recipe keeps the higher points and the higher
@@ -89,12 +89,13 @@ first doesn't say how lately the game was looked at, or which question got the y
 
 These are **only tested**:
 
-- No control puts back an earlier copy of the game. Every page test checks that after each event, and
-  one finds and presses the page's controls, while aiming, in the air and with the score. An event
-  that no test makes would be missed, until the next toss or restart, which checks too and panics.
+- No control puts back an earlier copy of the game. Every page test checks that after each event,
+  and one finds and presses the page's controls, while aiming, in the air and with the score. An
+  event that no test makes would be missed, until the next toss or restart, which checks too and
+  panics.
 - A patch that's found to touch a word, or a ring's spot, really does. It's proved that none is
   missed.
-- Torn patches are grouped into the right holes, and the quarters have the right names.
+- Torn patches are grouped into the right holes, and each quarter has the right place and name.
 - The tags, outlines, colors and rings are drawn where the score says, and the letters keep their
   contrast. A flaw's tag is inside the picture, and up to twelve hide neither a flaw nor each other.
 - Each recipe's table and its words' boxes, that no word is printed twice, that fresh dough has no
@@ -138,6 +139,7 @@ files are its parts. test/ has the script that listens to Mute.
 
 The page uses Stet's look, icons, dialog and tooltips. It leaves out these parts:
 
-- widgets/tabs, because an arrow key there selects the next tab, and choosing a recipe ends the game.
+- widgets/tabs, because an arrow key there selects the next tab, and choosing a recipe ends the
+  game.
 - widgets/shortcuts, because the only key of the page's own is Escape during a drag.
 - extra/data_table, because the score and the gauge are a few labeled figures, and not tables.

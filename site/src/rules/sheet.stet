@@ -60,6 +60,8 @@ fn Patch.stretched(self, points: [Point]) -> Patch {
 pub fn Sheet.volume(self) -> Int { @patches.sum(patch => Int(patch.volume)) }
 
 pub fn Sheet.torn_volume(self) -> Int {
+  claim result == @volume() - @unbroken().sum(patch => Int(patch.volume))
+
   @patches.sum(patch => if patch.is_torn { Int(patch.volume) } else { 0 })
 }
 
