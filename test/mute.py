@@ -50,12 +50,12 @@ chromium = next((name for name in names if name and shutil.which(name)), None)
 if chromium is None:
     sys.exit("This needs Chromium, on PATH or in CHROME_PATH.")
 
-server = http.server.ThreadingHTTPServer(("127.0.0.1", int(os.environ["PORT"])), Handler)
+server = http.server.ThreadingHTTPServer(("127.0.0.1", 0), Handler)
 threading.Thread(target=server.serve_forever, daemon=True).start()
 with tempfile.TemporaryDirectory(ignore_cleanup_errors=True) as profile:
     flags = ["--headless", "--no-sandbox", "--disable-background-networking", "--disable-gpu"]
     browser = subprocess.Popen(
-        [chromium, *flags, f"--user-data-dir={profile}", os.environ["URL"]],
+        [chromium, *flags, f"--user-data-dir={profile}", f"http://127.0.0.1:{server.server_port}"],
         stdout=subprocess.DEVNULL,
         stderr=subprocess.DEVNULL,
         start_new_session=True,
