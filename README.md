@@ -123,8 +123,9 @@ These are **only tested**:
 - A word under a fold would count as under thick dough, though no toss is known to make one.
 - Try again and Next recipe wait the two or three seconds that it takes to mark the words, so that a
   late click on Toss can't wipe the score. Start over doesn't wait.
-- A part is too small to see if halving its word's box finds no piece 16 mm long that it fills. A
-  word gets one ring at most, and its tag moves down if it would hide that.
+- A part is too small to see if it's under about a fifth of its word's box, and halving the box
+  finds no piece 16 mm long that it fills. A word gets one ring at most, and its tag moves down if
+  it would hide that.
 - A "bare" tag points at the table's corner if that's bare, and otherwise at another bare spot.
 - A grip that falls in a hole slides to the nearest dough.
 - Holes are drawn with rounded corners, and thickness is blended between patches. "Color the dough

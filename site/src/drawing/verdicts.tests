@@ -114,6 +114,7 @@ test "a tag moves down only if it would hide the ring" {
   box = Box { left: -100_000, top: -37_000, right: 100_000, bottom: 37_000 }
   (x, y, tag_y) = each((0, 37_000, 439.0), (90_000, 37_000, 409.0), (0, -37_000, 409.0))
   loss = Loss {
+    percent: 0,
     part: Part { shapes: [], is_bare: true },
     spot: Box { left: x, top: y, right: x, bottom: y },
   }

@@ -1,5 +1,5 @@
 // Finds the part of a word's box that lost it.
-import ./cover { find_gap, halves, is_covered, is_under }
+import ./cover { find_gap, halves, is_covered, is_under, percent_sampled }
 import ./geometry { Box, Point, Triangle, microns_per_mm }
 import ./reading { Verdict, is_opaque, verdict_on }
 import ./recipe { Word }
@@ -8,12 +8,14 @@ import ./sheet { Patch, Sheet }
 // The part of a box that these shapes lie on or, if it's bare, the part that they don't.
 pub data Part { shapes: List<Triangle>, is_bare: Bool }
 
-// The spot is the largest piece of the box that was found in that part.
-pub data Loss { part: Part, spot: Box }
+// The spot is the largest piece of the box that was found in that part. The percent is the part's
+// rough share of the box.
+pub data Loss { part: Part, spot: Box, percent: Int }
 
 const least_visible = 16 * microns_per_mm
 
-pub fn Loss.is_too_small_to_see(self) -> Bool { @spot.length() < least_visible }
+// A band that slants across a short word can be plain to see, and still fill no large piece.
+pub fn Loss.is_too_small_to_see(self) -> Bool { @spot.length() < least_visible and @percent < 20 }
 
 pub fn loss_of(word: Word, verdict: Verdict, dough: Sheet) -> Loss? {
   proved require verdict == verdict_on(word, dough)
@@ -26,16 +28,21 @@ pub fn loss_of(word: Word, verdict: Verdict, dough: Sheet) -> Loss? {
     }
   }
 
-  // A ring goes round some of that part. Where there's no ring, the spot is all in it.
+  // A ring goes round some of that part. Unless the spot is a mere speck, it's all in the part.
   claim if result is some(loss) {
     is_within(loss.spot, word.box)
       and loss.part.reaches(loss.spot)
-      and (loss.is_too_small_to_see() or loss.part.fills(loss.spot))
+      and (loss.spot.length() <= 1000 or loss.part.fills(loss.spot))
   }
 
   if verdict == :legible { return none }
   part = part_at_fault(word, verdict, dough)
-  Loss { spot: part.largest_piece(word.box), part }
+  under = percent_sampled(word.box, part.shapes)
+  Loss {
+    spot: part.largest_piece(word.box),
+    percent: if part.is_bare { 100 - under } else { under },
+    part,
+  }
 }
 
 fn part_at_fault(word: Word, verdict: Verdict, dough: Sheet) -> Part {

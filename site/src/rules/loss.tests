@@ -48,6 +48,13 @@ test "only a small part gets a ring" {
   expect ringed.map(((word, _)) => word.text) == ["crisp,", "white", "as"]
 }
 
+test "a band that slants across nearly half of a short word needs no ring" {
+  (first, hard, soft) = (toss_of(10, 75, 21, 0), toss_of(15, 75, 28, 0), toss_of(13, 14, 14, 0))
+  lost = lost_words(played(:cherry, [first, hard, hard, soft, hard]))
+  (word, loss) = lost.first_where(((it, _)) => it.text == "a") else panic("that word is lost")
+  expect percent_colored(word, loss).round() == 46.0 and not loss.is_too_small_to_see()
+}
+
 test "a sliver that's one micron wide is found, however long it is" {
   box = Box { left: 0, top: 0, right: 300_000, bottom: 74_000 }
   below = Triangle {
