@@ -32,6 +32,23 @@ It's written in Stet, whose pages are experimental. It has been tried only in Ch
   colors show whole dough under 0.135 mm as Fragile, which still scores.
 - **Grip side reads "center"** while Grip off center is 0%, and keeps its setting.
 - **Mute silences every sound at once,** and Unmute doesn't bring those back.
+- **The recipe under the score names each lost word's cause,** with the same word as its tag.
+- **Before the last toss, the dashes lie on the table,** under the held sheet, and hang over its
+  edges as the dough will. Sharp corners in the dashes are smoothed, at every toss.
+
+## The notebook
+
+- **Each toss that lands gets one line,** which never changes. It has the toss's settings, and how
+  many patches it tore. If it tore none, the line has the least thickness of any whole patch from
+  throw to landing, rounded down to 0.001 mm, which is never under 0.100 mm.
+- **The lines' tears add up to the gauge's torn patches,** whenever the dough isn't in the air.
+- **Each recipe keeps its best game.** More stars win, then more points, and a tie keeps the older
+  game, another tab's too. The best points and the best stars are kept apart from it, so they may
+  come from other games. A damaged saved game is dropped, and costs nothing else.
+- **Play from here** is on each line of the best game, and of a game that's just been scored. It
+  begins the very game that making the earlier tosses by hand would give, with no flights or sounds.
+  The sliders hold that line's toss, and move to the old game's next as each toss lands. It asks
+  before throwing away a half-played game, and waits while words are marked.
 
 ## Limits
 
