@@ -14,7 +14,6 @@ const first_aim = Toss { lift: 40, spin: 45 }
 pub var aim = first_aim
 pub var drag: Swipe? = none
 var seconds_since_step = 0.0
-var torn_before_toss = 0
 var is_calm = false
 
 // The words are marked on the table one at a time, as if someone were reading them out.
@@ -22,7 +21,7 @@ pub var words_marked = 0
 
 pub live is_flying = session.current.phase is :flying(_)
 pub live is_aiming = session.current.phase is :aiming
-pub live has_just_torn = session.current.dough.torn_count() > @torn_before_toss
+pub live has_just_torn = session.current.has_just_torn()
 pub live toss_number = session.current.tosses_made + if @is_aiming { 1 } else { 0 }
 
 pub live current_pose =
@@ -50,7 +49,6 @@ pub fn set_grip(grip: Grip) {
 pub fn toss_dough() {
   @drag = none
   if not session.throw(@aim) { return }
-  @torn_before_toss = session.current.dough.torn_count()
   @is_calm = Window.matches_media("(prefers-reduced-motion: reduce)")
   sound.whoosh(@aim.seconds_aloft(), share(@aim.spin))
 }

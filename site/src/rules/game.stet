@@ -1,9 +1,10 @@
 // One game is five tosses of one sheet, and then its score.
 import ./flight { Flight }
+import ./line { Line }
 import ./recipe { Recipe, ball_for }
 import ./rolling { roll_out, volume_per_gram }
 import ./score { Score, score_of }
-import ./sheet { Sheet, is_one_stretch }
+import ./sheet { Sheet, WholeThickness, is_one_stretch }
 import ./toss { Toss }
 
 pub const tosses_per_game = 5
@@ -15,13 +16,21 @@ pub type Game {
   pub readonly dough: Sheet,
   pub readonly tosses_made: Int = 0,
   pub readonly phase: Phase = :aiming,
+  pub readonly lines: List<Line> = [],
   starting_volume: Int,
+  thinnest_since_throw: WholeThickness? = none,
 }
   claim @dough.patches.sum(patch => Int(patch.volume)) == @starting_volume
   claim match @phase {
     :aiming => 0 <= @tosses_made < 5
     :flying(_) => 1 <= @tosses_made <= 5
     :scored(_) => @tosses_made == 5
+  }
+  // There's one line for each toss that has landed, and their tears add up to the sheet's.
+  claim if @phase is :flying(_) {
+    @lines.size == @tosses_made - 1 and @noted_tears() <= @dough.torn_count()
+  } else {
+    @lines.size == @tosses_made and @noted_tears() == @dough.torn_count()
   }
   claim every method { carries_on(old self, self) }
   // The gauge's total weight never changes, and its torn weight never falls.
@@ -45,11 +54,12 @@ pub type Game {
     if old @phase is :scored(_) { identical(self, old self) }
   }
 
-// It's still the same game: no toss has been given back, no dough has moved from one patch to
-// another, and no hole has healed.
+// It's still the same game: no toss has been given back, no line has changed, no dough has moved
+// from one patch to another, and no hole has healed.
 pub spec fn carries_on(before: Game, after: Game) -> Bool {
   after.recipe == before.recipe
     and after.tosses_made >= before.tosses_made
+    and before.lines.is_prefix_of(after.lines)
     and after.dough.patches.size == before.dough.patches.size
     and every i, patch in before.dough.patches {
       after.dough.patches[i].volume == patch.volume
@@ -67,6 +77,10 @@ pub fn Game.new(recipe: Recipe) -> Game {
   }
 
   dough = roll_out(ball_for(recipe))
+  if dough.torn_count() > 0 {
+    panic("fresh dough has a tear, which no line would account for")
+  }
+
   Game { recipe, starting_volume: dough.volume(), dough }
 }
 
@@ -83,6 +97,7 @@ pub fn Game.toss(edit self, toss: Toss) -> Bool {
 
   if @phase is not :aiming { return false }
   @phase = :flying(Flight(@dough, toss))
+  @thinnest_since_throw = @dough.thinnest()
   @tosses_made += 1
   true
 }
@@ -106,6 +121,11 @@ pub fn Game.step(edit self) {
     }
   }
 
+  // A toss that lands is noted as it was thrown.
+  claim if old @phase is :flying(before) and @phase is not :flying(_) {
+    @lines.last()?.toss == before.toss
+  }
+
   // No hole ever heals.
   claim every i, patch in old @dough.patches {
     if patch.is_torn { @dough.patches[i].is_torn }
@@ -113,13 +133,25 @@ pub fn Game.step(edit self) {
 
   if edit @phase is :flying(flight) {
     @dough.stretch(flight.step(@dough))
-    if flight.is_over() { @phase = @phase_on_landing() }
+    @thinnest_since_throw = @dough.thinnest(so_far: @thinnest_since_throw)
+    if flight.is_over() {
+      @lines.push(Line(flight.toss, @dough.torn_count() - @noted_tears(), @thinnest_since_throw))
+      @phase = @phase_on_landing()
+    }
   }
 }
 
 fn Game.phase_on_landing(self) -> Phase {
   if not @is_out_of_tosses() { return :aiming }
   :scored(score_of(@dough, @recipe.words(), @recipe.table_top()))
+}
+
+fn Game.noted_tears(self) -> Int { @lines.sum(line => line.tears()) }
+
+// This is about the toss that's in the air, or else the last one that landed.
+pub fn Game.has_just_torn(self) -> Bool {
+  if @phase is :flying(_) { return @dough.torn_count() > @noted_tears() }
+  @lines.last()?.outcome is :tore(_)
 }
 
 pub fn Game.grams(self) -> Int { @dough.volume() / volume_per_gram }

@@ -7,6 +7,9 @@ import ./geometry { Box, Point, Triangle }
 pub const tear_limit = 100
 pub const reading_limit = 300
 
+// This is in microns, rounded down. It writes out the posted 0.10 mm, which no whole dough is under.
+pub type WholeThickness = Int where it >= 100
+
 // The corners are positions in the sheet's points, and the volume is in cubic microns. A torn patch
 // keeps its dough, rolled up at the lip of the hole.
 pub data Patch { a: Size, b: Size, c: Size, volume: Size, is_torn: Bool = false }
@@ -66,6 +69,18 @@ pub fn Sheet.torn_volume(self) -> Int {
 }
 
 pub fn Sheet.torn_count(self) -> Int { @patches.count(patch => patch.is_torn) }
+
+// Returns the least thickness of any whole patch, or `so_far` if that's less.
+pub fn Sheet.thinnest(self, so_far: WholeThickness? = none) -> WholeThickness? {
+  var least = so_far
+  for patch in @patches {
+    if patch.is_torn { continue }
+    thickness = patch.thickness(@points)
+    least = min(thickness, least else thickness)
+  }
+
+  least
+}
 
 pub fn Sheet.unbroken(self) -> List<Patch> { @patches.filter(patch => not patch.is_torn) }
 
