@@ -8,15 +8,16 @@
   --paper: #fffaf0;
   --crust: #dcc79c;
   --cloth: #27578a;
-  --panel-width: 21rem;
+  --panel-width: clamp(21rem, 38vw, 31rem);
 }
 
 html, main { background: #f6ecd8; }
 
-/* The picture is as large as fits between the header and the advice. */
+/* The picture is as large as fits between the header and the advice and gauge. */
 main {
   display: grid;
-  grid-template-columns: minmax(0, max(32rem, (100dvh - 10.5rem) * 4 / 3)) var(--panel-width);
+  grid-template-columns: minmax(0, max(36rem, (100dvh - 18.5rem) * 4 / 3)) var(--panel-width);
+  grid-template-areas: "header header" "scene turn" "scene notebook" "gauge notebook";
   gap: 0.75rem 1.25rem;
   place-content: center;
   min-height: 100dvh;
@@ -24,7 +25,7 @@ main {
 }
 
 main > header {
-  grid-column: 1 / -1;
+  grid-area: header;
   display: flex;
   flex-wrap: wrap;
   gap: 0.5rem 1rem;
@@ -41,6 +42,7 @@ h2 { margin: 0; font: bold 1.4rem var(--font-heading); }
 .recipes button { flex-direction: column; gap: 0.1rem; height: auto; padding: 0.3rem 0.8rem; }
 
 .scene {
+  grid-area: scene;
   display: flex;
   flex-direction: column;
   overflow: hidden;
@@ -69,7 +71,7 @@ canvas.aiming:active { cursor: grabbing; }
 
 .advice b { font: italic bold 1.25rem var(--font-heading); color: #f2c469; }
 
-.panel { display: flex; flex-direction: column; gap: 0.75rem; }
+.panel { display: contents; }
 
 .panel > section {
   display: flex;
@@ -82,7 +84,7 @@ canvas.aiming:active { cursor: grabbing; }
   background: var(--paper);
 }
 
-.panel > section:first-child { flex: 1; }
+.controls, .results { grid-area: turn; }
 
 .toss-count { display: flex; gap: 0.35rem; align-items: center; }
 .toss-count h2 { flex: 1; }
@@ -104,11 +106,13 @@ canvas.aiming:active { cursor: grabbing; }
 
 button.big { min-height: 2.75rem; font-size: 1.05rem; font-weight: 600; }
 
-.gauge svg { width: 100%; max-width: 24rem; font: 12px Arial, sans-serif; fill: currentColor; }
+.panel > .gauge { grid-area: gauge; flex-flow: row wrap; align-items: center; gap: 0.2rem 1rem; padding-block: 0.5rem; }
+.gauge > label { width: 100%; }
+.gauge svg { flex: 1 1 13rem; min-width: 0; max-width: 19rem; font: 12px Arial, sans-serif; fill: currentColor; }
 .gauge .tears { fill: #f8ddd4; }
 .gauge .readable { fill: #e7f2dc; }
 .gauge line { stroke: #6b5636; }
-.facts { display: grid; grid-template-columns: 6fr 6fr 3fr; gap: 0.3rem 0.5rem; margin: 0; line-height: 1.25; }
+.facts { flex: 1 1 18rem; display: grid; grid-template-columns: 6fr 6fr 3fr; gap: 0.3rem 0.5rem; margin: 0; line-height: 1.25; }
 .facts div { display: block; grid-column: auto; }
 .facts dd { margin: 0; font-weight: 600; font-variant-numeric: tabular-nums; white-space: nowrap; }
 .facts .weight { grid-row: span 2; }
@@ -135,20 +139,53 @@ button.big { min-height: 2.75rem; font-size: 1.05rem; font-weight: 600; }
 .reading { margin: 0; font: italic 1.02rem / 1.3 var(--font-heading); }
 .reading del { color: #857458; text-decoration-color: var(--primary); }
 
+/* There's room for five lines from the start, so that Toss stays put as they're added. */
+.panel > .notebook { grid-area: notebook; container: notebook / inline-size; justify-content: start; gap: 0.1rem; min-height: 15.25rem; padding-block: 0.6rem; }
+.notebook h2 { font-size: 1.15rem; }
+.notebook p { margin-block: 0.5rem; }
+.notebook table { font-size: 0.9rem; }
+.notebook tr { --row-background: var(--paper); }
+.notebook :is(th, td) { height: 1.85rem; padding: 0 0.25rem; background: var(--paper); }
+.notebook td:nth-child(6) { font-weight: 600; }
+
+/* Where it's narrow, the outcome goes under the toss's settings. */
+@container notebook (width < 27rem) {
+  .notebook :is(table, thead, tbody) { display: block; }
+  .notebook tr { display: grid; grid-template-columns: 2.2rem 4fr 4fr 7fr 5fr; align-items: center; padding-block: 0.25rem; border-bottom: 1px solid var(--crust); }
+  .notebook :is(th, td) { width: auto; height: auto; padding: 0; border: 0; box-shadow: none; }
+  .notebook :is(th, td):nth-child(-n + 2) { text-align: start; }
+  .notebook :is(th, td):nth-child(6) { grid-column: 2 / 6; text-align: start; }
+}
+
 .help { width: min(34rem, 100vw - 2rem); background: var(--paper); }
 .help h2 { outline: none; }
 .help :is(p, ul) { margin-block: 0.6rem; }
 .help button { width: 100%; }
+
+/* A wide window has room for the notebook in a column of its own, and for a larger picture. */
+@media (min-width: 84rem) and (min-aspect-ratio: 19 / 10) {
+  main {
+    grid-template-columns: minmax(0, max(32rem, (100dvh - 10.5rem) * 4 / 3)) 21rem clamp(21rem, 24vw, 31rem);
+    grid-template-areas: "header header header" "scene turn notebook" "scene gauge notebook";
+  }
+}
 
 @media (max-height: 44rem) {
   .panel > section { gap: 0.2rem; padding-block: 0.6rem; }
 }
 
 @media (max-width: 52rem) and (orientation: portrait), (max-width: 40rem) {
-  main { grid-template-columns: minmax(0, 1fr); align-content: start; padding: 0.6rem; }
+  main {
+    grid-template-columns: minmax(0, 1fr);
+    grid-template-areas: "header" "scene" "turn" "gauge" "notebook";
+    align-content: start;
+    padding: 0.6rem;
+  }
+
   h1 { font-size: 1.6rem; }
   .advice { min-height: 4.3rem; font-size: 0.85rem; }
   .tools { flex: 1; }
+  .panel > .notebook { min-height: 0; }
 
   /* This keeps the picture and the Toss button on one screen. */
   .panel > .controls { display: grid; grid-template-columns: 1fr 1fr; column-gap: 1rem; }

@@ -5,6 +5,7 @@ import ./controls { Controls }
 import ./forecast
 import ./gauge { Gauge }
 import ./header { Header }
+import ./notebook { Notebook }
 import ./play
 import ./results { Results }
 import ./rules/game { Game }
@@ -54,6 +55,7 @@ view Page() {
         <Controls/>
       }
       <Gauge/>
+      <Notebook/>
     </div>
     <dialog.ConfirmDialog/>
     <tooltips.Tooltips/>

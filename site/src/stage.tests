@@ -1,5 +1,5 @@
 import test_tabs { BrowserTab, css, wait }
-import ./steps { color_at, open_game, pixel, sliders }
+import ./steps { color_at, lines, open_game, pixel, sliders }
 
 with test_tabs
 
@@ -44,6 +44,20 @@ test "dragging back down, or Escape, calls the toss off" {
   if each(true, false) { point_at(tab, 450.0, 400.0) } else { tab.press("escape") }
   tab.pointer_up()
   expect tosses_made(tab) == 0 and sliders(tab)[..2] == ["40%", "45%"]
+}
+
+test "a dragged toss gets a line, and one that's called off doesn't" {
+  set_time_limit(120s)
+  tab = open_game()
+  wind_up(tab)
+  tab.press("escape")
+  tab.pointer_up()
+  wait(4s)
+  expect lines(tab) == []
+  wind_up(tab)
+  tab.pointer_up()
+  wait(4s)
+  expect lines(tab).size == 1 and lines(tab)[0].starts_with("1 100% 50% ")
 }
 
 test "a drag that starts away from the dough does nothing" {

@@ -25,6 +25,14 @@ pub fn make_tosses(tab: BrowserTab, tosses: [Toss]) {
   }
 }
 
+// These two read whichever game the notebook is showing.
+pub fn lines(tab: BrowserTab) -> List<Text> {
+  cells = tab.texts(css(".notebook td:nth-child(-n + 6)"))
+  cells.chunks(6).map(line => line.join(" "))
+}
+
+pub fn outcomes(tab: BrowserTab) -> List<Text> { tab.texts(css(".notebook td:nth-child(6)")) }
+
 // Converts from the picture's units, in which it's 1000 by 750, to pixels.
 pub fn pixel(tab: BrowserTab, x: F64, y: F64) -> (F64, F64) {
   scale = tab.bounding_box(css("canvas")).width / 1000.0

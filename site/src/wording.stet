@@ -1,5 +1,6 @@
 // Puts the game's numbers into words.
 import ./rules/geometry { Vector }
+import ./rules/line { Outcome }
 import ./rules/score { Stars }
 import ./rules/toss { Bearing }
 
@@ -29,3 +30,13 @@ expect millimeters(299) == "0.29" and millimeters(1050) == "1.05"
 pub fn centimeters(size_mm: Vector) -> Text {
   "{(size_mm.x / 10.0).to_fixed(0)} × {(size_mm.y / 10.0).to_fixed(0)} cm"
 }
+
+pub fn outcome(noted: Outcome) -> Text {
+  match noted {
+    :tore(count) => "{count.with_noun("patch", "patches")} torn"
+    :thinnest(microns) => "{microns / 1000}.{(microns % 1000).zero_pad(3)} mm"
+    :nothing_whole => "nothing whole"
+  }
+}
+
+expect outcome(:thinnest(100)) == "0.100 mm" and outcome(:thinnest(1005)) == "1.005 mm"

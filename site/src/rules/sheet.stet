@@ -7,7 +7,8 @@ import ./geometry { Box, Point, Triangle }
 pub const tear_limit = 100
 pub const reading_limit = 300
 
-// This is in microns, rounded down. It writes out the posted 0.10 mm, which no whole dough is under.
+// This is in microns, rounded down. It writes out the posted 0.10 mm, which no whole dough is
+// under.
 pub type WholeThickness = Int where it >= 100
 
 // The corners are positions in the sheet's points, and the volume is in cubic microns. A torn patch
