@@ -12,6 +12,7 @@ import ./rules/game { Game }
 import ./rules/sheet { Sheet }
 import ./session
 import ./stage { Stage }
+import ./best_games
 import ./bests
 import ./sound
 
@@ -34,7 +35,8 @@ claim never uses Sheet.new except [Game.new, Game.step, forecast.follow_aim]
 
 // A best is saved only for a finished game, and nothing but the mute button saves anything else.
 claim never uses bests.record except [play.finish_game]
-claim never uses Storage.set except [bests.record, sound.toggle]
+claim never uses best_games.offer except [play.finish_game]
+claim never uses Storage.set except [bests.record, best_games.offer, sound.toggle]
 
 view Page() {
   // The first game is made only as the page loads. A claim at the top level can't name a var.

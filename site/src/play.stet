@@ -1,20 +1,23 @@
 // The toss that's being aimed, and the tasks that fly it and read out the score.
+import ./best_games
 import ./bests
 import ./drawing/pose { Pose, held_height }
+import ./rules/best_game { FinishedGame }
 import ./rules/flight { step_seconds }
 import ./rules/geometry { Vector }
 import ./rules/recipe { Recipe }
 import ./rules/swipe { Swipe }
-import ./rules/toss { Grip, Toss, is_within_reach, share }
+import ./rules/toss { Grip, Toss, centered, is_within_reach, share }
 import ./session
 import ./sound
 
-const first_aim = Toss { lift: 40, spin: 45 }
+const first_aim = Toss { lift: 40, spin: 45, grip: centered }
 
 pub var aim = first_aim
 pub var drag: Swipe? = none
 var seconds_since_step = 0.0
 var is_calm = false
+pub var is_new_best_game = false
 
 // The words are marked on the table one at a time, as if someone were reading them out.
 pub var words_marked = 0
@@ -32,6 +35,7 @@ pub fn start(recipe: Recipe) {
   @aim = first_aim
   @drag = none
   @words_marked = 0
+  @is_new_best_game = false
 }
 
 pub fn set_aim(toss: Toss) {
@@ -119,6 +123,8 @@ task finish_game {
 
   :scored(result) = session.current.phase else return
   bests.record(session.current.recipe, result)
+  finished = FinishedGame.of(session.current) else panic("a scored game is finished")
+  @is_new_best_game = best_games.offer(session.current.recipe, finished)
   for verdict in result.verdicts {
     await sleep(70ms)
     @words_marked += 1

@@ -1,5 +1,5 @@
 import ./rolling { Ball, roll_out }
-import ./toss { Grip }
+import ./toss { Grip, centered }
 
 const disc = roll_out(Ball { grams: 300 })
 
@@ -20,18 +20,18 @@ fn thickness_from(dough: Sheet, x: F64, y: F64) -> Int {
 }
 
 test "with no spin and a centered grip, the dough comes down as it went up" {
-  expect tossed(disc, Toss { lift: 100, spin: 0 }) == disc
+  expect tossed(disc, Toss { lift: 100, spin: 0, grip: centered }) == disc
 }
 
 test "more spin spreads it further, and so does more lift" {
-  gentle = area_mm(tossed(disc, Toss { lift: 30, spin: 30 }))
+  gentle = area_mm(tossed(disc, Toss { lift: 30, spin: 30, grip: centered }))
   expect gentle > area_mm(disc)
-  expect area_mm(tossed(disc, Toss { lift: 30, spin: 60 })) > gentle
-  expect area_mm(tossed(disc, Toss { lift: 60, spin: 30 })) > gentle
+  expect area_mm(tossed(disc, Toss { lift: 30, spin: 60, grip: centered })) > gentle
+  expect area_mm(tossed(disc, Toss { lift: 60, spin: 30, grip: centered })) > gentle
 }
 
 test "it keeps most of its stretch, but not all" {
-  toss = Toss { lift: 50, spin: 80 }
+  toss = Toss { lift: 50, spin: 80, grip: centered }
   gained = area_mm(tossed(disc, toss, seconds: toss.seconds_aloft())) - area_mm(disc)
   kept = area_mm(tossed(disc, toss)) - area_mm(disc)
   expect 0.5 * gained < kept < 0.9 * gained
@@ -55,6 +55,6 @@ test "dough that's already thin stretches more" {
     sheet.Patch { ..patch, volume: if is_left { patch.volume / 2 } else { patch.volume } }
   })
 
-  dough = tossed(Sheet(disc.points, patches), Toss { lift: 50, spin: 100 })
+  dough = tossed(Sheet(disc.points, patches), Toss { lift: 50, spin: 100, grip: centered })
   expect thickness_from(dough, -150.0, 0.0) < thickness_from(dough, 150.0, 0.0) * 47 / 100
 }

@@ -1,4 +1,5 @@
 // What the notebook says of a toss that has landed.
+import json { Json }
 import ./sheet { WholeThickness }
 import ./toss { Toss }
 
@@ -7,8 +8,10 @@ pub type TornCount = Int where it >= 1
 // A toss that tore nothing has the least thickness that any whole patch had, from throw to landing.
 // There's none to give if the sheet was already all holes.
 pub type Outcome = tore(TornCount) | thinnest(WholeThickness) | nothing_whole
+Outcome is Json
 
 pub data Line { toss: Toss, outcome: Outcome }
+Line is Json
 
 pub fn Line.new(toss: Toss, tears: Int, thinnest: WholeThickness?) -> Line {
   require tears >= 0

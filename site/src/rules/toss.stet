@@ -1,4 +1,5 @@
 // What the player chooses for one toss, and where that puts their fists.
+import json { Json }
 import vectors { vec2 }
 import ./geometry { Point, Vector, heading }
 import ./sheet { Sheet }
@@ -9,9 +10,14 @@ pub type Percent = Int where 0 <= it <= 100
 pub type Bearing = Int where 0 <= it < 360
 
 // The reach is how far the grip is from the middle of the sheet to its rim.
-pub data Grip { reach: Percent = 0, bearing: Bearing = 90 }
+pub data Grip { reach: Percent, bearing: Bearing }
+Grip is Json
 
-pub data Toss { lift: Percent, spin: Percent, grip: Grip = Grip {} }
+pub const centered = Grip { reach: 0, bearing: 90 }
+
+// No setting has a default, so a saved toss that has lost one is known to be damaged.
+pub data Toss { lift: Percent, spin: Percent, grip: Grip }
+Toss is Json
 
 // A fist needs some dough beyond it, so a full reach stops short of the rim.
 const furthest_grip = 0.85

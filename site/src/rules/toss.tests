@@ -10,7 +10,7 @@ test "a grip goes clockwise from the far side, and up to 85% of the 270 mm to th
 
 test "pointing at a grip chooses that grip" (grip: Grip) {
   chosen = Grip.nearest(grip.place_on(disc), disc)
-  expect chosen == if grip.reach == 0 { Grip {} } else { grip }
+  expect chosen == if grip.reach == 0 { centered } else { grip }
 }
 
 test "pointing off the dough grips the nearest side" {
