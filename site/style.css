@@ -136,13 +136,19 @@ button.big { min-height: 2.75rem; font-size: 1.05rem; font-weight: 600; }
 .tally .total { margin-top: 0.25rem; border-top: 1px solid var(--crust); }
 .total dd { font: bold 1.9rem / 1.3 var(--font-heading); color: var(--primary-text); }
 
+.record { display: flex; flex-wrap: wrap; gap: 0 0.5rem; align-items: baseline; justify-content: space-between; }
+.record b { padding: 0.1rem 0.6rem; border-radius: 1rem; font-size: 0.85rem; background: #f7d27c; }
+
 .reading { margin: 0; font: italic 1.02rem / 1.3 var(--font-heading); }
 .reading del { color: #857458; text-decoration-color: var(--primary); }
 
 /* There's room for five lines from the start, so that Toss stays put as they're added. */
-.panel > .notebook { grid-area: notebook; container: notebook / inline-size; justify-content: start; gap: 0.1rem; min-height: 15.25rem; padding-block: 0.6rem; }
+.panel > .notebook { grid-area: notebook; container: notebook / inline-size; justify-content: start; gap: 0.1rem; min-height: 17.5rem; padding-block: 0.6rem; }
+.notebook > header { display: flex; flex-wrap: wrap; align-items: center; justify-content: space-between; }
 .notebook h2 { font-size: 1.15rem; }
+.notebook [role=tabpanel] { margin: 0; padding: 0; }
 .notebook p { margin-block: 0.5rem; }
+.notebook .best-score { display: flex; gap: 0.5rem; align-items: center; margin-block: 0.3rem 0; font-weight: 600; }
 .notebook table { font-size: 0.9rem; }
 .notebook tr { --row-background: var(--paper); }
 .notebook :is(th, td) { height: 1.85rem; padding: 0 0.25rem; background: var(--paper); }

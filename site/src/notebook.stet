@@ -1,5 +1,10 @@
-// The notebook, which has a line for each toss that has landed.
+// The notebook, which has a line for each toss of this game, and of the recipe's best.
 import fields
+import widgets/tabs
+import ./best_games
+import ./play
+import ./results { StarRow }
+import ./rules/recipe { Recipe }
 import extra/data_table
 import ./rules/line { Line, Outcome }
 import ./session
@@ -21,19 +26,70 @@ fn Entry.new(number: Int, line: Line) -> Entry {
   }
 }
 
+table Leaf | label: Str {
+  this_game | "This game"
+  best_game | "Best game"
+}
+
+var leaf = Leaf.this_game
+
+// A toss turns to the leaf where its line will go.
+task follow_toss {
+  run while play.is_flying
+
+  @leaf = :this_game
+}
+
 pub view Notebook() {
   live lines = session.current.lines
+  live recipe = session.current.recipe
 
   <section class="notebook" aria-label="Notebook">
-    <h2>"Notebook"</h2>
-    <Lines label="This game" lines={@lines} empty="Each toss is noted here when it lands."/>
+    <header>
+      <h2>"Notebook"</h2>
+      <tabs.Tabs
+        id="leaf"
+        aria-label="Game to show"
+        items={Leaf.all}
+        selected={@leaf}
+        on.select={@leaf = value}
+      >
+        view label(choice) { {choice.label} }
+      </tabs.Tabs>
+    </header>
+    <tabs.Panel id="leaf">
+      match @leaf {
+        :this_game => <ThisGame lines={@lines}/>
+        :best_game => <BestGame recipe={@recipe}/>
+      }
+    </tabs.Panel>
     <p class="sr-only" role="status">
       if @lines.last() is some(latest) { "Toss {@lines.size}: {wording.outcome(latest.outcome)}" }
     </p>
   </section>
 }
 
-view Lines(label: Str, lines: [Line], empty: Str) {
+view ThisGame(lines: [Line]) {
+  if lines.is_empty() {
+    <p class="muted">"Each toss is noted here when it lands."</p>
+  } else {
+    <Lines label="This game" lines={lines}/>
+  }
+}
+
+view BestGame(recipe: Recipe) {
+  if best_games.best_game_for(recipe) is some(best) {
+    <p class="best-score">
+      <span>"{recipe.label}: {best.points.with_noun("point", "points")}"</span>
+      <StarRow stars={best.stars}/>
+    </p>
+    <Lines label="Best game" lines={best.lines}/>
+  } else {
+    <p class="muted">"{recipe.label} has no best game yet. Finish one, and it's kept here."</p>
+  }
+}
+
+view Lines(label: Str, lines: [Line]) {
   live entries = List.filled_by(lines.size, i => Entry(i + 1, lines[i]))
   live columns = [
     data_table.column("number", "Toss", sortable: false),
@@ -45,9 +101,5 @@ view Lines(label: Str, lines: [Line], empty: Str) {
   ]
   live table = data_table.table(@entries, entry => "{entry.number}", @columns)
 
-  if lines.is_empty() {
-    <p class="muted">{empty}</p>
-  } else {
-    <data_table.Table table={@table} label={label} cards={false}/>
-  }
+  <data_table.Table table={@table} label={label} cards={false}/>
 }

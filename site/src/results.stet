@@ -28,9 +28,12 @@ pub view Results(recipe: Recipe, result: Score) {
     </div>
     <div>
       <Tally result={result}/>
-      <small class="muted">
-        "Your best is {bests.best_for(recipe).points}, out of {result.most_points()}."
-      </small>
+      <div class="record">
+        <small class="muted">
+          "Your best is {bests.best_for(recipe).points}, out of {result.most_points()}."
+        </small>
+        <span role="status">if play.is_new_best_game { <b>"New best game"</b> }</span>
+      </div>
     </div>
     <p class="reading">
       for i, word in recipe.words() key i {

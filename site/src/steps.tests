@@ -1,5 +1,9 @@
 // What a player does and sees, for the page tests.
+import json
 import test_tabs { BrowserTab, TestColor, css, open_tab, wait }
+import ./rules/best_game { BestGame, FinishedGame }
+import ./rules/plays { played }
+import ./rules/recipe { Recipe }
 import ./rules/toss { Toss }
 
 pub fn open_game() -> BrowserTab {
@@ -23,6 +27,13 @@ pub fn make_tosses(tab: BrowserTab, tosses: [Toss]) {
     tab.click(css("#toss"))
     wait(4s)
   }
+}
+
+// This is far quicker than making the tosses on the page.
+pub fn save_best_game(tab: BrowserTab, recipe: Recipe, tosses: [Toss], is_heard: Bool = true) {
+  var best = BestGame()
+  _ = best.offer(FinishedGame.of(played(recipe, tosses)) else panic("the game isn't over"))
+  tab.store(:local, "best-game-{recipe.name}", json.encode(best), is_heard: is_heard)
 }
 
 // These two read whichever game the notebook is showing.
