@@ -8,7 +8,7 @@
   --paper: #fffaf0;
   --crust: #dcc79c;
   --cloth: #27578a;
-  --panel-width: clamp(21rem, 38vw, 31rem);
+  --panel-width: clamp(21rem, 39vw, 31rem);
 }
 
 html, main { background: #f6ecd8; }
@@ -121,7 +121,7 @@ button.big { min-height: 2.75rem; font-size: 1.05rem; font-weight: 600; }
 
 .results { outline: none; }
 .results .row > button { flex: 1; }
-.results button:not(.primary, :hover) { background: #f0e3c6; }
+.results button:not(.primary, :hover), .notebook td button:not(:hover) { background: #f0e3c6; }
 .tally dt { font-size: inherit; color: inherit; }
 .verdict { display: flex; gap: 0.5rem; align-items: center; justify-content: space-between; font-size: 1.3rem; }
 
@@ -146,21 +146,25 @@ button.big { min-height: 2.75rem; font-size: 1.05rem; font-weight: 600; }
 .panel > .notebook { grid-area: notebook; container: notebook / inline-size; justify-content: start; gap: 0.1rem; min-height: 17.5rem; padding-block: 0.6rem; }
 .notebook > header { display: flex; flex-wrap: wrap; align-items: center; justify-content: space-between; }
 .notebook h2 { font-size: 1.15rem; }
-.notebook [role=tabpanel] { margin: 0; padding: 0; }
+.notebook :is([role=tabpanel], .data-table) { margin: 0 -0.3rem; padding: 0 0.3rem; }
 .notebook p { margin-block: 0.5rem; }
 .notebook .best-score { display: flex; gap: 0.5rem; align-items: center; margin-block: 0.3rem 0; font-weight: 600; }
-.notebook table { font-size: 0.9rem; }
+.notebook table { font-size: 0.85rem; }
 .notebook tr { --row-background: var(--paper); }
 .notebook :is(th, td) { height: 1.85rem; padding: 0 0.25rem; background: var(--paper); }
+.notebook :is(th, td:nth-child(6)) { white-space: normal; }
+.notebook td button { height: 1.6rem; min-height: 0; padding-inline: 0.5rem; }
 .notebook td:nth-child(6) { font-weight: 600; }
 
 /* Where it's narrow, the outcome goes under the toss's settings. */
 @container notebook (width < 27rem) {
-  .notebook :is(table, thead, tbody) { display: block; }
+  .notebook :is(table, thead, tbody) { display: block; font-size: 0.9rem; }
   .notebook tr { display: grid; grid-template-columns: 2.2rem 4fr 4fr 7fr 5fr; align-items: center; padding-block: 0.25rem; border-bottom: 1px solid var(--crust); }
   .notebook :is(th, td) { width: auto; height: auto; padding: 0; border: 0; box-shadow: none; }
   .notebook :is(th, td):nth-child(-n + 2) { text-align: start; }
-  .notebook :is(th, td):nth-child(6) { grid-column: 2 / 6; text-align: start; }
+  .notebook :is(th, td):nth-child(6) { grid-column: 2 / 6; grid-row: 2; text-align: start; }
+  .notebook td:nth-child(7) { grid-column: 4 / 6; grid-row: 2; justify-self: end; }
+  .notebook td button { height: 2rem; }
 }
 
 .help { width: min(34rem, 100vw - 2rem); background: var(--paper); }

@@ -9,6 +9,7 @@ import ./notebook { Notebook }
 import ./play
 import ./results { Results }
 import ./rules/game { Game }
+import ./rules/replay
 import ./rules/sheet { Sheet }
 import ./session
 import ./stage { Stage }
@@ -17,9 +18,9 @@ import ./bests
 import ./sound
 
 // Nothing else starts a new game, and one that's half played goes only if the player agrees.
-claim never uses session.restart except [header.start_over, results.play_again]
+claim never uses session.restart except [header.start_over, results.play_again, notebook.play_from]
 
-claim before session.restart(_) {
+claim before session.restart(_, _) {
   session.is_half_played returned false or dialog.confirm returned true
 }
 
@@ -28,9 +29,10 @@ claim never uses session.throw except [controls.TossButton, play.finish_drag]
 claim never uses session.step except [play.fly]
 
 // Not even session.stet may toss, step or roll out dough by another way.
-claim never uses Game.toss except [session.throw]
-claim never uses Game.step except [session.step]
-claim never uses Game.new except [session.restart, session.first_game]
+claim never uses Game.toss except [session.throw, replay.game_after]
+claim never uses Game.step except [session.step, replay.game_after]
+claim never uses Game.new except [replay.game_after, session.first_game]
+claim never uses replay.game_after except [session.restart]
 claim never uses Sheet.new except [Game.new, Game.step, forecast.follow_aim]
 
 // A best is saved only for a finished game, and nothing but the mute button saves anything else.

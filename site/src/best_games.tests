@@ -1,4 +1,3 @@
-import json
 import test_tabs { BrowserTab, css, wait }
 import ./rules/plays { opening_then, played, tearing_tosses, toss_of }
 import ./steps { lines, make_tosses, open_game, outcomes, save_best_game }

@@ -13,7 +13,8 @@ const steps_per_frame = 24
 pub var edges: List<List<Vector>> = []
 
 task follow_aim {
-  restart on play.is_aiming, play.toss_number, session.current.recipe
+  // Playing on from an old game can change the dough and leave the toss's number as it was.
+  restart on play.is_aiming, session.current.lines, session.current.recipe
 
   claim never uses session.restart
   claim never uses session.throw

@@ -1,6 +1,6 @@
 import test_tabs { BrowserTab, css, wait }
 import ./rules/plays { toss_of }
-import ./steps { make_tosses, open_game, pixel, set_sliders, shows_cloth }
+import ./steps { make_tosses, open_game, pixel, save_best_game, set_sliders, shows_cloth }
 
 with test_tabs
 
@@ -40,4 +40,19 @@ test "the dashed line still goes round the sheet when a scrap has torn off it" {
   set_sliders(tab, toss_of(0, 30, 0, 90))
   wait(8s)
   expect line_x(tab, from: 100, to: 170) is not none
+}
+
+test "the dashed line is for the new dough, when Play from here keeps the toss's number and aim" {
+  set_time_limit(120s)
+  still = toss_of(0, 0, 0, 90)
+  tab = open_game()
+  save_best_game(tab, :apple, [toss_of(70, 80, 40, 90)] + List.filled(4, still))
+  make_tosses(tab, [still])
+  wait(3s)
+  expect line_x(tab, from: 690) is none
+  tab.click("Best game")
+  tab.click("Play from here, toss 2")
+  tab.click("Throw it away")
+  wait(3s)
+  expect line_x(tab, from: 690) is not none
 }

@@ -1,6 +1,5 @@
 // The title, the choice of recipe, and the tools.
 import icons { Icon }
-import widgets/dialog
 import ./bests
 import ./help { Help }
 import ./play
@@ -12,13 +11,7 @@ import ./sound
 action start_over(recipe: Recipe) {
   skip if running
 
-  if session.is_half_played() {
-    is_sure =
-      await dialog.confirm("Throw this sheet away?", accept: "Throw it away", decline: "Keep it")
-    if not is_sure { return }
-  }
-
-  play.start(recipe)
+  if await play.may_start() { play.start(recipe) }
 }
 
 pub view Header() {

@@ -1,12 +1,14 @@
 // The notebook, which has a line for each toss of this game, and of the recipe's best.
 import fields
+import extra/data_table
 import widgets/tabs
 import ./best_games
 import ./play
 import ./results { StarRow }
 import ./rules/recipe { Recipe }
-import extra/data_table
+import ./rules/game { tosses_per_game }
 import ./rules/line { Line, Outcome }
+import ./rules/toss { Toss }
 import ./session
 import ./wording
 
@@ -26,7 +28,7 @@ fn Entry.new(number: Int, line: Line) -> Entry {
   }
 }
 
-table Leaf | label: Str {
+table Leaf  | label: Str {
   this_game | "This game"
   best_game | "Best game"
 }
@@ -38,6 +40,17 @@ task follow_toss {
   run while play.is_flying
 
   @leaf = :this_game
+}
+
+// The old game is passed in, since another tab may replace the best one while the player is asked.
+action play_from(recipe: Recipe, old_tosses: List<Toss>, number: Int) {
+  skip if running
+
+  if not await play.may_start() { return }
+  play.start(recipe, old_tosses: old_tosses, made: number - 1)
+  @leaf = :this_game
+  Window.scroll_into_view("stage")
+  Window.focus("toss")
 }
 
 pub view Notebook() {
@@ -59,7 +72,7 @@ pub view Notebook() {
     </header>
     <tabs.Panel id="leaf">
       match @leaf {
-        :this_game => <ThisGame lines={@lines}/>
+        :this_game => <ThisGame recipe={@recipe} lines={@lines}/>
         :best_game => <BestGame recipe={@recipe}/>
       }
     </tabs.Panel>
@@ -69,11 +82,11 @@ pub view Notebook() {
   </section>
 }
 
-view ThisGame(lines: [Line]) {
+view ThisGame(recipe: Recipe, lines: [Line]) {
   if lines.is_empty() {
     <p class="muted">"Each toss is noted here when it lands."</p>
   } else {
-    <Lines label="This game" lines={lines}/>
+    <Lines label="This game" recipe={recipe} lines={lines}/>
   }
 }
 
@@ -83,13 +96,14 @@ view BestGame(recipe: Recipe) {
       <span>"{recipe.label}: {best.points.with_noun("point", "points")}"</span>
       <StarRow stars={best.stars}/>
     </p>
-    <Lines label="Best game" lines={best.lines}/>
+    <Lines label="Best game" recipe={recipe} lines={best.lines}/>
   } else {
     <p class="muted">"{recipe.label} has no best game yet. Finish one, and it's kept here."</p>
   }
 }
 
-view Lines(label: Str, lines: [Line]) {
+view Lines(label: Str, recipe: Recipe, lines: [Line]) {
+  live is_finished = lines.size == tosses_per_game
   live entries = List.filled_by(lines.size, i => Entry(i + 1, lines[i]))
   live columns = [
     data_table.column("number", "Toss", sortable: false),
@@ -98,8 +112,27 @@ view Lines(label: Str, lines: [Line]) {
     data_table.column("reach", "Off center", sortable: false, numeric: true),
     data_table.column("side", "Side", sortable: false, numeric: true),
     data_table.column("outcome", "Thinnest, or torn", sortable: false, numeric: true),
+    data_table.Column {
+      ..data_table.actions_column("Play on", width: 116),
+      hidden: not @is_finished,
+    },
   ]
   live table = data_table.table(@entries, entry => "{entry.number}", @columns)
 
-  <data_table.Table table={@table} label={label} cards={false}/>
+  <data_table.Table table={@table} label={label} cards={false}>
+    view cell(entry, field) {
+      if field == "actions" {
+        <button
+          class="small"
+          aria-label="Play from here, toss {entry.number}"
+          disabled={play.is_being_read}
+          on.click={play_from(recipe, lines.map(line => line.toss), entry.number)}
+        >
+          "Play from here"
+        </button>
+      } else {
+        "{@table.cell_text(entry, field)}"
+      }
+    }
+  </data_table.Table>
 }

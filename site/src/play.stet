@@ -1,4 +1,5 @@
 // The toss that's being aimed, and the tasks that fly it and read out the score.
+import widgets/dialog
 import ./best_games
 import ./bests
 import ./drawing/pose { Pose, held_height }
@@ -14,6 +15,10 @@ import ./sound
 const first_aim = Toss { lift: 40, spin: 45, grip: centered }
 
 pub var aim = first_aim
+
+// These are the tosses of the game that this one was played on from, if there is one.
+var followed: List<Toss> = []
+
 pub var drag: Swipe? = none
 var seconds_since_step = 0.0
 var is_calm = false
@@ -27,12 +32,30 @@ pub live is_aiming = session.current.phase is :aiming
 pub live has_just_torn = session.current.has_just_torn()
 pub live toss_number = session.current.tosses_made + if @is_aiming { 1 } else { 0 }
 
-pub live current_pose =
-  Pose(session.current, @aim, seconds_since_step: @seconds_since_step, is_calm: @is_calm)
+pub live is_being_read =
+  session.current.phase is :scored(result) and @words_marked < result.verdicts.size
 
-pub fn start(recipe: Recipe) {
-  session.restart(recipe)
-  @aim = first_aim
+// This is what the sliders will hold when the toss that's in the air has landed.
+live next_aim = @followed.get(session.current.tosses_made) else @aim
+
+pub live current_pose = Pose(
+  session.current,
+  if @is_flying { @next_aim } else { @aim },
+  seconds_since_step: @seconds_since_step,
+  is_calm: @is_calm,
+)
+
+// Asks the player first, if a new game would throw away one that's half played.
+pub fn may_start() -> Bool {
+  if not session.is_half_played() { return true }
+  await dialog.confirm("Throw this sheet away?", accept: "Throw it away", decline: "Keep it")
+}
+
+// The game begins with fresh dough, or else plays on from one of an old game's tosses.
+pub fn start(recipe: Recipe, old_tosses: List<Toss> = [], made: Size = 0) {
+  session.restart(recipe, old_tosses[..made])
+  @followed = old_tosses
+  @aim = old_tosses.get(made) else first_aim
   @drag = none
   @words_marked = 0
   @is_new_best_game = false
@@ -114,6 +137,7 @@ fn advance(seconds: F64) {
     session.step()
   }
 
+  if not @is_flying { @aim = @next_aim }
   if was_aloft and @current_pose.progress() == 1.0 { sound.flop() }
   if @has_just_torn and not had_torn { sound.rip() }
 }

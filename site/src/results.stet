@@ -18,7 +18,7 @@ pub view Results(recipe: Recipe, result: Score) {
   is_perfect = result.stars() == 3
 
   // The buttons appear where Toss was, so they'd catch a click that was meant for it.
-  is_being_read = play.words_marked < result.verdicts.size
+  is_being_read = play.is_being_read
 
   // The focus doesn't go to a button, where one more press of a key would wipe the result.
   <section class="results" aria-label="Your score" tabindex="-1" autofocus>
@@ -32,7 +32,9 @@ pub view Results(recipe: Recipe, result: Score) {
         <small class="muted">
           "Your best is {bests.best_for(recipe).points}, out of {result.most_points()}."
         </small>
-        <span role="status">if play.is_new_best_game { <b>"New best game"</b> }</span>
+        <span role="status">
+          if play.is_new_best_game { <b>"New best game"</b> }
+        </span>
       </div>
     </div>
     <p class="reading">

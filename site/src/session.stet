@@ -2,6 +2,7 @@
 // change, and the claims in app.stet say who may use each one.
 import ./rules/game { Game, carries_on }
 import ./rules/recipe { Recipe }
+import ./rules/replay { game_after }
 import ./rules/sheet { is_one_stretch }
 import ./rules/toss { Toss }
 
@@ -20,11 +21,13 @@ fn check_untouched() {
 
 pub fn first_game() -> Game { Game(:apple) }
 
-pub fn restart(recipe: Recipe) {
-  claim @current.recipe == recipe and @current.tosses_made == 0
+// The new game has these tosses already made.
+pub fn restart(recipe: Recipe, made: [Toss]) {
+  claim @current.recipe == recipe and @current.tosses_made == made.size
+  claim @current.phase is :aiming and @current.tosses() == made
 
   check_untouched()
-  @current = Game(recipe)
+  @current = game_after(recipe, made)
   @as_last_left = @current
 }
 

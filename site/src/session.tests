@@ -56,7 +56,7 @@ test "no other control wipes a game or turns it back, at any stage" {
   }
 
   // Once there's a score, the ways to start a new game don't ask first.
-  starters = `.results button, .recipes button, [aria-label="Start over"]`
+  starters = `.results button, .notebook td button, .recipes button, [aria-label="Start over"]`
   others = css("{controls}:not({if stage == :scored { starters } else { "#toss" }})")
   expect tab.count(others) >= 4
   for i in 0..tab.count(others) { try_control(tab, tab.bounding_boxes(others)[i]) }

@@ -21,11 +21,20 @@ pub fn set_sliders(tab: BrowserTab, toss: Toss) {
 
 pub fn sliders(tab: BrowserTab) -> List<Text> { tab.texts(css(".slider .number")) }
 
+pub fn aim(tab: BrowserTab) -> Text {
+  ["Lift", "Spin", "Grip off center", "Grip side"].map(label => tab.value(label)).join(" ")
+}
+
+// This leaves the sliders as they are.
+pub fn toss_as_aimed(tab: BrowserTab) {
+  tab.click(css("#toss"))
+  wait(4s)
+}
+
 pub fn make_tosses(tab: BrowserTab, tosses: [Toss]) {
   for toss in tosses {
     set_sliders(tab, toss)
-    tab.click(css("#toss"))
-    wait(4s)
+    toss_as_aimed(tab)
   }
 }
 

@@ -5,6 +5,7 @@ function expect(isTrue, rule) { if (!isTrue) failures.push(`failed: ${rule}`) }
 
 const pause = () => new Promise(resolve => setTimeout(resolve, 20))
 const labeled = label => document.querySelector(`[aria-label="${label}"]`)
+const named = text => [...document.querySelectorAll("button")].find(it => it.textContent === text)
 
 async function untilShown(text) {
   while (!document.body?.textContent.includes(text)) await pause()
@@ -63,10 +64,21 @@ async function muteAfterEachTossOfAGame(way, mute) {
   await click(labeled("Start over"))
 }
 
+// The best game is the one above, whose fourth toss tears.
+async function playOnFromATornSheet() {
+  await click(named("Best game"))
+  await click(labeled("Play from here, toss 5"))
+  await untilShown("12 g of it torn")
+  expect(!await hears(3), "Play from here is silent")
+  await click(labeled("Start over"))
+  await click(named("Throw it away"))
+}
+
 async function run() {
   await untilShown("Toss 1 of 5")
   await muteAfterEachTossOfAGame("here", () => click(labeled("Mute")))
   await muteAfterEachTossOfAGame("in another tab", muteInAnotherTab)
+  await playOnFromATornSheet()
   await muteHalfASecondIntoAToss()
 }
 

@@ -146,6 +146,8 @@ fn Game.phase_on_landing(self) -> Phase {
   :scored(score_of(@dough, @recipe.words(), @recipe.table_top()))
 }
 
+pub fn Game.tosses(self) -> List<Toss> { @lines.map(line => line.toss) }
+
 fn Game.noted_tears(self) -> Int { @lines.sum(line => line.tears()) }
 
 // This is about the toss that's in the air, or else the last one that landed.
