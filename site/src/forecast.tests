@@ -1,6 +1,6 @@
 import test_tabs { BrowserTab, css, wait }
-import ./rules/plays { toss_of }
-import ./steps { make_tosses, open_game, pixel, save_best_game, set_sliders, shows_cloth }
+import ./rules/plays { tearing_tosses, toss_of }
+import ./steps { color_at, make_tosses, open_game, pixel, save_best_game, set_sliders, shows_cloth }
 
 with test_tabs
 
@@ -55,4 +55,21 @@ test "the dashed line is for the new dough, when Play from here keeps the toss's
   tab.click("Throw it away")
   wait(3s)
   expect line_x(tab, from: 690) is not none
+}
+
+// Returns whether any dash crosses this strip, which is halfway across the picture.
+fn has_dashes(tab: BrowserTab, top: Int, bottom: Int) -> Bool {
+  [496.0, 500.0, 504.0, 508.0].any(x => {
+    List.filled_by(bottom - top, i => color_at(tab, x, F64(top + i))).any(it => it.r > it.g + 60)
+  })
+}
+
+test "before the last toss, the far dashes are on the table's edge, and not the held sheet's" {
+  set_time_limit(120s)
+  tab = open_game()
+  save_best_game(tab, :apple, tearing_tosses())
+  tab.click("Best game")
+  tab.click("Play from here, toss 5")
+  wait(6s)
+  expect has_dashes(tab, 252, 264) and not has_dashes(tab, 135, 148)
 }

@@ -7,10 +7,10 @@ import ./camera { Place }
 pub fn table_corner(recipe: Recipe) -> Vector { recipe.table_top().size_mm() * 0.5 }
 
 // Whatever is over the table stays just where it is, since that's where it's scored.
-pub fn draped(flat: Vector, corner: Vector) -> Place {
+pub fn draped(flat: Vector, corner: Vector, folding: F64 = 1.0) -> Place {
   edge = flat.min(corner).max(corner * -1.0)
   overhang = (flat - edge).length()
-  fold = (flat.y.atan2(flat.x) * 23.0).sin() * min(overhang / 140.0, 1.0)
+  fold = folding * (flat.y.atan2(flat.x) * 23.0).sin() * min(overhang / 140.0, 1.0)
   hanging = edge + (flat - edge) * (0.5 + 0.07 * fold)
   vec3(hanging.x, hanging.y, -overhang * (0.62 - 0.08 * fold))
 }

@@ -33,16 +33,6 @@ pub fn draw_grip(painter: Painter, pose: Pose) {
   })
 }
 
-pub fn draw_forecast(painter: Painter, edge: [Vector], lands_on_table: Bool) {
-  // A rim that's being held droops a little.
-  height = if lands_on_table { 0.0 } else { held_height - 12.0 }
-  places = edge.map(point => vec3(point.x, point.y, height))
-  painter.stroke("#fffaf0", 3.5, places)
-  painter.pen.set_line_dash([6.0, 9.0])
-  painter.stroke(red, 3.5, places)
-  painter.pen.set_line_dash(List<F64>())
-}
-
 pub fn draw_drag(painter: Painter, drag: Swipe) {
   caption_spot = vec2(picture_width / 2.0, picture_height - 40.0)
   toss = drag.toss() else {

@@ -5,6 +5,7 @@ import ../rules/geometry { Vector }
 import ../rules/swipe { Swipe }
 import ./camera { Camera, picture_height, picture_width }
 import ./cloth
+import ./dashes
 import ./dough
 import ./flaw_tags
 import ./flour
@@ -31,6 +32,14 @@ pub fn draw(pen: CanvasRenderingContext2D, scene: Scene) {
   painter = Painter { pen, camera: pose.camera() }
   kitchen.draw_kitchen(painter)
   cloth.draw_table(painter, game.recipe)
+  is_over_table = game.phase is :aiming and game.is_last_toss_next()
+  landing = if is_over_table {
+    dashes.on_table(scene.forecast, pose.table_corner)
+  } else {
+    dashes.in_hands(scene.forecast)
+  }
+
+  if is_over_table { dashes.draw_under_dough(painter, landing) }
   hands.draw_arms(painter, pose)
   flour.draw_puff(painter, pose)
   if scene.shows_map {
@@ -40,7 +49,12 @@ pub fn draw(pen: CanvasRenderingContext2D, scene: Scene) {
   }
 
   if game.phase is :aiming {
-    for edge in scene.forecast { marks.draw_forecast(painter, edge, game.is_last_toss_next()) }
+    if is_over_table {
+      dashes.draw_through_dough(painter, landing)
+    } else {
+      dashes.draw(painter, landing)
+    }
+
     marks.draw_grip(painter, pose)
   }
 
