@@ -112,10 +112,10 @@ button.big { min-height: 2.75rem; font-size: 1.05rem; font-weight: 600; }
 .gauge .tears { fill: #f8ddd4; }
 .gauge .readable { fill: #e7f2dc; }
 .gauge line { stroke: #6b5636; }
-.facts { flex: 1 1 18rem; display: grid; grid-template-columns: 6fr 6fr 3fr; gap: 0.3rem 0.5rem; margin: 0; line-height: 1.25; }
+.facts { flex: 1 1 18rem; display: grid; grid-template-columns: 6fr 5fr 5fr; gap: 0.3rem 0.5rem; margin: 0; line-height: 1.25; }
 .facts div { display: block; grid-column: auto; }
 .facts dd { margin: 0; font-weight: 600; font-variant-numeric: tabular-nums; white-space: nowrap; }
-.facts .weight { grid-row: span 2; }
+.facts .weight { grid-area: 1 / 2 / auto / span 2; }
 .facts .weight dd { white-space: normal; }
 .facts .weight span { white-space: nowrap; }
 

@@ -32,15 +32,17 @@ test "tears are counted, stay through the next toss, and take no dough away" {
   expect facts(tab)[2..4] == ["330 g, 12 g of it torn", "44"]
 }
 
-test "the torn weight fits in the gauge, and goes with a new game" {
+test "the torn weight fits in the gauge, on two lines at most, and goes with a new game" {
   set_time_limit(120s)
   tab = open_game()
   tab.click(css("#recipe-cheese"))
   make_tosses(tab, [toss_of(100, 63, 36, 70), toss_of(100, 100, 82, 70)])
   expect facts(tab)[2] == "320 g, 11 g of it torn"
-  for width in [320, 390, 1280] {
+  for width in [320, 390, 1280, 1440] {
     tab.resize(width, 720)
     expect not tab.overflows_horizontally(css("html, .gauge, .weight dd"))
+    heights = tab.bounding_boxes(css(".facts dd")).map(box => box.height)
+    expect heights[2] < 2.5 * heights[0]
   }
 
   tab.click("Start over")
