@@ -140,6 +140,8 @@ button.big { min-height: 2.75rem; font-size: 1.05rem; font-weight: 600; }
 .record b { padding: 0.1rem 0.6rem; border-radius: 1rem; font-size: 0.85rem; background: #f7d27c; }
 
 .reading { margin: 0; font: italic 1.02rem / 1.3 var(--font-heading); }
+.reading .lost { white-space: nowrap; }
+.reading small { margin-inline: -0.15rem 0.2rem; padding: 0 0.3rem; border-radius: 0.5rem; font: 600 0.75rem var(--font-sans); color: var(--paper); }
 .reading del { color: #857458; text-decoration-color: var(--primary); }
 
 /* There's room for five lines from the start, so that Toss stays put as they're added. */

@@ -1,7 +1,9 @@
 // What the draped sheet scored, and why.
 import icons { Icon }
 import ./bests
+import ./drawing/verdicts { style_of }
 import ./play
+import ./rules/reading { Verdict }
 import ./rules/recipe { Recipe }
 import ./rules/score { Score, Stars, points_per_word }
 import ./session
@@ -39,7 +41,12 @@ pub view Results(recipe: Recipe, result: Score) {
     </div>
     <p class="reading">
       for i, word in recipe.words() key i {
-        if result.verdicts.get(i) == :legible { {word.text} } else { <del>{word.text}</del> }
+        verdict = result.verdicts.get(i) else continue
+        if verdict == :legible {
+          {word.text}
+        } else {
+          <LostWord text={word.text} verdict={verdict}/>
+        }
         " "
       }
     </p>
@@ -62,6 +69,15 @@ pub view Results(recipe: Recipe, result: Score) {
       </button>
     </div>
   </section>
+}
+
+// The cause is the word's tag on the table, which is too small to read on a phone.
+view LostWord(text: Str, verdict: Verdict) {
+  style = style_of(verdict)
+
+  <span class="lost">
+    <del>{text}</del>" "<small style.background-color={style.color}>{style.tag}</small>
+  </span>
 }
 
 view Tally(result: Score) {

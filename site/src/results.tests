@@ -1,5 +1,5 @@
 import test_tabs { BrowserTab, TestColor, becomes_true, css, wait }
-import ./rules/plays { opening_then, perfect_tosses, tearing_tosses, toss_of }
+import ./rules/plays { final_score, opening_then, perfect_tosses, played, tearing_tosses, toss_of }
 import ./steps { color_at, make_tosses, open_game, shows_cloth }
 
 with test_tabs
@@ -72,6 +72,31 @@ test "a hole shows the cloth, and costs the words that it touches" {
   expect colors_from(tab, 150.0, 329.0).any(is_ink)
   expect not colors_from(tab, 150.0, 355.0).any(is_hole_tag)
   expect colors_from(tab, 575.0, 433.0).any(is_hole_tag)
+}
+
+test "the recipe under the score gives each lost word's cause, large enough for a phone" {
+  set_time_limit(120s)
+  tab = open_game()
+  tab.resize(320, 700)
+  tosses = List.filled(2, toss_of(100, 100, 100, 90)) + List.filled(3, toss_of(0, 0, 0, 90))
+  make_tosses(tab, tosses)
+  verdicts = final_score(played(:apple, tosses)).verdicts
+  for (verdict, cause) in [
+    (Verdict.torn, "hole"),
+    (Verdict.bare, "bare"),
+    (Verdict.thick, "thick"),
+  ] {
+    var expected = List<Text>()
+    for i, word in Recipe.apple.words() {
+      if verdicts[i] == verdict { expected.push("{word.text} {cause}") }
+    }
+
+    expect not expected.is_empty()
+    expect tab.texts(css(".reading .lost")).filter(lost => lost.ends_with(" {cause}")) == expected
+  }
+
+  expect tab.count(css(".reading small")) == verdicts.count(verdict => verdict != :legible)
+  expect tab.bounding_boxes(css(".reading small")).all(box => box.height >= 13.0)
 }
 
 test "dough that was never stretched scores only what it covers, and can be tried again" {

@@ -17,9 +17,9 @@ const ring_radius = 16.0
 const half_a_tag = vec2(30.0, 11.0)
 
 // A stronger tint would be clipped on pale dough, and wash out the letters.
-data Style { tag: Literal, color: Literal, tint: Literal }
+pub data Style { tag: Literal, color: Literal, tint: Literal }
 
-table style_of(verdict: Verdict) -> Style {
+pub table style_of(verdict: Verdict) -> Style {
   :torn => Style { tag: "hole", color: red, tint: "#ff5a6e" }
   :bare => Style { tag: "bare", color: blue, tint: "#46e6e6" }
   else  => Style { tag: "thick", color: "#8a6425", tint: "#f0ee6e" }
