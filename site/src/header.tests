@@ -86,13 +86,15 @@ test "one damaged best doesn't take the others with it" {
     == `{"by_recipe":{` + cheese + `,"apple":{"points":25,"stars":0}}}`
 }
 
-test "the help gives the limits, and closes" {
+test "the help gives the limits, explains the notebook, and closes" {
   set_time_limit(120s)
   tab = open_game()
   tab.click("How to play")
   expect tab.has_text(css("dialog"), "tears for good under 0.10 mm")
   expect tab.has_text(css("dialog"), "thinner than 0.30 mm")
   expect tab.has_text(css("dialog"), "The whole box round a word counts")
+  expect tab.has_text(css("dialog"), "More stars win, and then more points")
+  expect tab.has_text(css("dialog"), "Play from here, on a line of a finished game")
   tab.click("To the kitchen")
   expect tab.count(css("dialog")) == 0
 }

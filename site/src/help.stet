@@ -30,6 +30,18 @@ pub view Help(on.close) {
         "Half the words earn a star, and all earn two. For three, also cover the table with no tears."
       </li>
     </ul>
+    <h2>"The notebook"</h2>
+    <ul>
+      <li>
+        "Each toss that lands gets a line, with how many patches it tore. If it tore none, the "
+        "line says how thin the dough got, even in mid-air."
+      </li>
+      <li>"Each recipe keeps its "<b>"best game"</b>". More stars win, and then more points."</li>
+      <li>
+        <b>"Play from here"</b>", on a line of a finished game, starts a new game with the earlier "
+        "tosses already made. The sliders hold each old toss in turn, ready for you to change."
+      </li>
+    </ul>
     <button class="primary big" on.click={on.close()}>"To the kitchen"</button>
   </dialog.Dialog>
 }
