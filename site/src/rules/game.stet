@@ -28,9 +28,9 @@ pub type Game {
   }
   // There's one line for each toss that has landed, and their tears add up to the sheet's.
   claim if @phase is :flying(_) {
-    @lines.size == @tosses_made - 1 and @noted_tears() <= @dough.torn_count()
+    @lines.size == @tosses_made - 1 and @lines.sum(line => line.tears()) <= @dough.torn_count()
   } else {
-    @lines.size == @tosses_made and @noted_tears() == @dough.torn_count()
+    @lines.size == @tosses_made and @lines.sum(line => line.tears()) == @dough.torn_count()
   }
   claim every method { carries_on(old self, self) }
   // The gauge's total weight never changes, and its torn weight never falls.
@@ -95,6 +95,9 @@ pub fn Game.toss(edit self, toss: Toss) -> Bool {
     identical(self, old self)
   }
 
+  // The moment of the throw counts toward the least thickness, and earlier tosses don't.
+  claim if result { @thinnest_since_throw == @dough.thinnest() }
+
   if @phase is not :aiming { return false }
   @phase = :flying(Flight(@dough, toss))
   @thinnest_since_throw = @dough.thinnest()
@@ -121,9 +124,12 @@ pub fn Game.step(edit self) {
     }
   }
 
-  // A toss that lands is noted as it was thrown.
-  claim if old @phase is :flying(before) and @phase is not :flying(_) {
-    @lines.last()?.toss == before.toss
+  // Every step counts toward the least thickness, and a toss that lands is noted as it was thrown.
+  claim if old @phase is :flying(before) {
+    @thinnest_since_throw == @dough.thinnest(so_far: old @thinnest_since_throw)
+      and (@phase is :flying(_)
+        or @lines.last() is some(landed)
+          and landed == Line(before.toss, landed.tears(), @thinnest_since_throw))
   }
 
   // No hole ever heals.
@@ -135,8 +141,9 @@ pub fn Game.step(edit self) {
     @dough.stretch(flight.step(@dough))
     @thinnest_since_throw = @dough.thinnest(so_far: @thinnest_since_throw)
     if flight.is_over() {
-      @lines.push(Line(flight.toss, @dough.torn_count() - @noted_tears(), @thinnest_since_throw))
+      landed = Line(flight.toss, @dough.torn_count() - @noted_tears(), @thinnest_since_throw)
       @phase = @phase_on_landing()
+      @lines.push(landed)
     }
   }
 }

@@ -10,9 +10,20 @@ pub fn game_after(recipe: Recipe, tosses: [Toss]) -> Game {
   claim result.tosses() == tosses
 
   var game = Game(recipe)
-  for toss in tosses {
+  for made, toss in tosses {
+    invariant game.recipe == recipe and game.phase is :aiming and game.tosses() == tosses[..made]
+
     _ = game.toss(toss)
-    while game.phase is :flying(_) { game.step() }
+    while game.phase is :flying(_) {
+      invariant game.recipe == recipe and game.tosses_made == made + 1
+      invariant if game.phase is :flying(flight) {
+        flight.toss == toss and game.tosses() == tosses[..made]
+      } else {
+        game.tosses() == tosses[..made + 1]
+      }
+
+      game.step()
+    }
   }
 
   game

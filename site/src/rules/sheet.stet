@@ -73,6 +73,14 @@ pub fn Sheet.torn_count(self) -> Int { @patches.count(patch => patch.is_torn) }
 
 // Returns the least thickness of any whole patch, or `so_far` if that's less.
 pub fn Sheet.thinnest(self, so_far: WholeThickness? = none) -> WholeThickness? {
+  claim (result is none) == (so_far is none and every patch in @patches { patch.is_torn })
+  claim if result is some(thinnest) {
+    (if so_far is some(earlier) { thinnest <= earlier })
+      and (every patch in @patches { patch.is_torn or thinnest <= patch.thickness(@points) })
+      and (so_far == thinnest
+        or any patch in @patches { not patch.is_torn and thinnest == patch.thickness(@points) })
+  }
+
   var least = so_far
   for patch in @patches {
     if patch.is_torn { continue }
