@@ -7,7 +7,7 @@ import ./play
 import ./results { StarRow }
 import ./rules/recipe { Recipe }
 import ./rules/game { tosses_per_game }
-import ./rules/line { Line, Outcome }
+import ./rules/line { Line, tosses_in }
 import ./rules/toss { Toss }
 import ./session
 import ./wording
@@ -126,7 +126,7 @@ view Lines(label: Str, recipe: Recipe, lines: [Line]) {
           class="small"
           aria-label="Play from here, toss {entry.number}"
           disabled={play.is_being_read}
-          on.click={play_from(recipe, lines.map(line => line.toss), entry.number)}
+          on.click={play_from(recipe, tosses_in(lines), entry.number)}
         >
           "Play from here"
         </button>

@@ -1,6 +1,7 @@
 // The game that's being played. No other file can change it, so these are all the ways that it does
 // change, and the claims in app.stet say who may use each one.
 import ./rules/game { Game, carries_on }
+import ./rules/line { tosses_in }
 import ./rules/recipe { Recipe }
 import ./rules/replay { game_after }
 import ./rules/sheet { is_one_stretch }
@@ -24,7 +25,7 @@ pub fn first_game() -> Game { Game(:apple) }
 // The new game has these tosses already made.
 pub fn restart(recipe: Recipe, made: [Toss]) {
   claim @current.recipe == recipe and @current.tosses_made == made.size
-  claim @current.phase is :aiming and @current.tosses() == made
+  claim @current.phase is :aiming and tosses_in(@current.lines) == made
 
   check_untouched()
   @current = game_after(recipe, made)

@@ -81,6 +81,8 @@ pub fn Flight.is_over(self) -> Bool {
 
 // Returns where the points are one step later.
 pub fn Flight.step(edit self, dough: Sheet) -> List<Point> {
+  claim @steps == old @steps + 1 and @toss == old @toss
+
   @push_corners(dough)
   for edit node in @nodes {
     node.velocity = node.velocity * (1.0 - damping)

@@ -1,6 +1,7 @@
 // One game is five tosses of one sheet, and then its score.
+import ./course { Instant, dough_after, landing_after, landing_from, line_after, next_instant }
 import ./flight { Flight }
-import ./line { Line }
+import ./line { Line, tears_in, tosses_in }
 import ./recipe { Recipe, ball_for }
 import ./rolling { roll_out, volume_per_gram }
 import ./score { Score, score_of }
@@ -32,6 +33,24 @@ pub type Game {
   } else {
     @lines.size == @tosses_made and @lines.sum(line => line.tears()) == @dough.torn_count()
   }
+  // The dough, the lines and the score go by the recipe and the tosses alone.
+  claim if @phase is :flying(flight) {
+    identical(
+      landing_from(Instant { dough: @dough, flight, thinnest: @thinnest_since_throw }),
+      landing_after(@recipe, tosses_in(@lines), flight.toss),
+    )
+  } else {
+    @dough == dough_after(@recipe, tosses_in(@lines))
+  }
+  claim every i, line in @lines {
+    line == line_after(@recipe, tosses_in(@lines)[..i], line.toss)
+  }
+  claim if @phase is :scored(earned) {
+    earned == score_of(@dough, @recipe.words(), @recipe.table_top())
+  }
+  // Even in the air, the lines account for the tears that the dough had when it was last caught.
+  claim dough_after(@recipe, tosses_in(@lines)) is some(caught)
+    and caught.torn_count() == @lines.sum(line => line.tears())
   claim every method { carries_on(old self, self) }
   // The gauge's total weight never changes, and its torn weight never falls.
   claim every method {
@@ -95,9 +114,6 @@ pub fn Game.toss(edit self, toss: Toss) -> Bool {
     identical(self, old self)
   }
 
-  // The moment of the throw counts toward the least thickness, and earlier tosses don't.
-  claim if result { @thinnest_since_throw == @dough.thinnest() }
-
   if @phase is not :aiming { return false }
   @phase = :flying(Flight(@dough, toss))
   @thinnest_since_throw = @dough.thinnest()
@@ -124,12 +140,9 @@ pub fn Game.step(edit self) {
     }
   }
 
-  // Every step counts toward the least thickness, and a toss that lands is noted as it was thrown.
-  claim if old @phase is :flying(before) {
-    @thinnest_since_throw == @dough.thinnest(so_far: old @thinnest_since_throw)
-      and (@phase is :flying(_)
-        or @lines.last() is some(landed)
-          and landed == Line(before.toss, landed.tears(), @thinnest_since_throw))
+  // A toss that lands is noted as it was thrown.
+  claim if old @phase is :flying(before) and @phase is not :flying(_) {
+    tosses_in(@lines) == old tosses_in(@lines) + [before.toss]
   }
 
   // No hole ever heals.
@@ -138,28 +151,27 @@ pub fn Game.step(edit self) {
   }
 
   if edit @phase is :flying(flight) {
+    spec was = Instant { dough: @dough, flight, thinnest: @thinnest_since_throw }
     @dough.stretch(flight.step(@dough))
     @thinnest_since_throw = @dough.thinnest(so_far: @thinnest_since_throw)
+    spec now = Instant { dough: @dough, flight, thinnest: @thinnest_since_throw }
+    prove identical(next_instant(was), some(now))
     if flight.is_over() {
-      landed = Line(flight.toss, @dough.torn_count() - @noted_tears(), @thinnest_since_throw)
-      @phase = @phase_on_landing()
-      @lines.push(landed)
+      tears = @dough.torn_count() - tears_in(@lines)
+      @lines.push(Line(flight.toss, tears, @thinnest_since_throw))
+      @phase = phase_on_landing(@recipe, @dough, @tosses_made)
     }
   }
 }
 
-fn Game.phase_on_landing(self) -> Phase {
-  if not @is_out_of_tosses() { return :aiming }
-  :scored(score_of(@dough, @recipe.words(), @recipe.table_top()))
+fn phase_on_landing(recipe: Recipe, dough: Sheet, tosses_made: Int) -> Phase {
+  if tosses_made < tosses_per_game { return :aiming }
+  :scored(score_of(dough, recipe.words(), recipe.table_top()))
 }
-
-pub fn Game.tosses(self) -> List<Toss> { @lines.map(line => line.toss) }
-
-fn Game.noted_tears(self) -> Int { @lines.sum(line => line.tears()) }
 
 // This is about the toss that's in the air, or else the last one that landed.
 pub fn Game.has_just_torn(self) -> Bool {
-  if @phase is :flying(_) { return @dough.torn_count() > @noted_tears() }
+  if @phase is :flying(_) { return @dough.torn_count() > tears_in(@lines) }
   @lines.last()?.outcome is :tore(_)
 }
 
@@ -175,3 +187,6 @@ pub fn Game.torn_grams(self) -> Int {
 pub fn Game.is_out_of_tosses(self) -> Bool { @tosses_made == tosses_per_game }
 
 pub fn Game.is_last_toss_next(self) -> Bool { @tosses_made == tosses_per_game - 1 }
+
+// A proof about the page's game has to be shown that there is one.
+pub spec fn example_game() -> Game { Game(:apple) }

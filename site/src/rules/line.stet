@@ -30,3 +30,7 @@ pub fn Line.new(toss: Toss, tears: Int, thinnest: WholeThickness?) -> Line {
 pub fn Line.tears(self) -> Int {
   if @outcome is :tore(count) { count } else { 0 }
 }
+
+pub fn tears_in(lines: [Line]) -> Int { lines.sum(line => line.tears()) }
+
+pub fn tosses_in(lines: [Line]) -> List<Toss> { lines.map(line => line.toss) }

@@ -1,25 +1,28 @@
 // Makes tosses all at once. Only a game's own methods can change it, so this takes the very steps
 // that a flight on the page does.
 import ./game { Game, tosses_per_game }
+import ./line { tosses_in }
 import ./recipe { Recipe }
 import ./toss { Toss }
 
 pub fn game_after(recipe: Recipe, tosses: [Toss]) -> Game {
   require tosses.size < tosses_per_game
   claim result.recipe == recipe and result.tosses_made == tosses.size and result.phase is :aiming
-  claim result.tosses() == tosses
+  claim tosses_in(result.lines) == tosses
 
   var game = Game(recipe)
   for made, toss in tosses {
-    invariant game.recipe == recipe and game.phase is :aiming and game.tosses() == tosses[..made]
+    invariant game.recipe == recipe
+      and game.phase is :aiming
+      and tosses_in(game.lines) == tosses[..made]
 
     _ = game.toss(toss)
     while game.phase is :flying(_) {
       invariant game.recipe == recipe and game.tosses_made == made + 1
       invariant if game.phase is :flying(flight) {
-        flight.toss == toss and game.tosses() == tosses[..made]
+        flight.toss == toss and tosses_in(game.lines) == tosses[..made]
       } else {
-        game.tosses() == tosses[..made + 1]
+        tosses_in(game.lines) == tosses[..made + 1]
       }
 
       game.step()
@@ -27,4 +30,12 @@ pub fn game_after(recipe: Recipe, tosses: [Toss]) -> Game {
   }
 
   game
+}
+
+// So it makes no difference whether the tosses were made here or by hand.
+pub proof fn same_tosses_make_the_same_game(one: Game, other: Game) {
+  require one.recipe == other.recipe and tosses_in(one.lines) == tosses_in(other.lines)
+  require one.phase is not :flying(_) and other.phase is not :flying(_)
+  claim one.dough == other.dough and one.lines == other.lines
+  claim one.tosses_made == other.tosses_made and one.phase == other.phase
 }
