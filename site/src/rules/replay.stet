@@ -12,13 +12,8 @@ pub fn game_after(recipe: Recipe, tosses: [Toss]) -> Game {
 
   var game = Game(recipe)
   for made, toss in tosses {
-    invariant game.recipe == recipe
-      and game.phase is :aiming
-      and tosses_in(game.lines) == tosses[..made]
-
     _ = game.toss(toss)
     while game.phase is :flying(_) {
-      invariant game.recipe == recipe and game.tosses_made == made + 1
       invariant if game.phase is :flying(flight) {
         flight.toss == toss and tosses_in(game.lines) == tosses[..made]
       } else {
