@@ -12,7 +12,7 @@ or press Escape, to call the toss off. The sliders and the Toss button do the sa
   further in the air than it stays, so leave a margin on the gauge.
 - A word is worth 10 points, and each percent of the table that's covered is worth 1.
 - There are three recipes. Each always has the same table and the same lumps, so it can be learned.
-  Your browser keeps your best results.
+  Your browser keeps your best results, and a notebook lets you play on from any toss.
 
 It's written in Stet, whose pages are experimental. It has been tried only in Chromium.
 
@@ -34,7 +34,8 @@ It's written in Stet, whose pages are experimental. It has been tried only in Ch
 - **Mute silences every sound at once,** and Unmute doesn't bring those back.
 - **The recipe under the score names each lost word's cause,** with the same word as its tag.
 - **Before the last toss, the dashes lie on the table,** under the held sheet, and hang over its
-  edges as the dough will. Sharp corners in the dashes are smoothed, at every toss.
+  edges as the dough will. A caption says so. At every toss the dashes are smoothed, so the tips of
+  a ragged hole reach a little beyond them.
 
 ## The notebook
 
@@ -53,6 +54,11 @@ It's written in Stet, whose pages are experimental. It has been tried only in Ch
 ## Limits
 
 - A half-played game isn't kept over a reload.
+- Play from here works through the earlier tosses, and the page waits for that. Four of the longest
+  took about half a second in Chromium on a server's core, so a slow phone may need over a second.
+- A saved game counts as damaged if a part is missing or out of range, or no sheet could earn its
+  score. A number that's changed to another possible one isn't noticed. Play from here goes by the
+  tosses alone, so the game that it begins is a true one even then.
 - Two tabs that finish within a few milliseconds of each other may lose one result, since a browser
   has no lock on its storage.
 
@@ -87,17 +93,29 @@ These are **proved**, for calls that return without a panic:
   thick,** as its verdict says. A ring's spot is in the box, and is found to touch that part.
 - **Adding a result to the bests lowers none.** Its recipe keeps the higher points and the higher
   stars, and the other recipes' stay as they were.
+- **A game has one line for each toss that has landed,** with the toss as it was thrown, and no line
+  ever changes. Whenever the dough isn't in the air, their tears add up to the torn patches.
+- **A line's outcome is true.** It's the number of patches that the toss tore, or if there were
+  none, the least thickness of any whole patch at the throw or at any step after it.
+- **The same recipe and tosses always make the same game:** the same dough, tears, lines, tosses
+  left and score. A game that's begun with some tosses already made has just those. That the button
+  passes the right ones is only tested.
+- **A best game gives way exactly when it's offered more stars, or as many and more points.** What's
+  offered has the scored game's lines, points and stars. Saving it and reading it are only tested.
 
 Those proofs don't trust the code's formulas for a patch's area or for the points that it holds.
 They're proved against Heron's formula and the weighted averages of the corners, either way up.
 
+Two rules are **checked on every call,** and panic if they're broken: fresh dough has no tears, and
+no thickness that's noted is under 0.100 mm. A saved game with a thinner line is dropped.
+
 These hold for **every handler and task on the page**, including any that's added later. They're
 proved or checked by the compiler, and rest on Stet's experimental model of a page:
 
-- Only Start over, choosing a recipe, Try again and Next recipe make a new game, once the page has
-  loaded. Each first finds that no game is half played, or else gets a yes.
-- Only the Toss button or letting go of a drag uses a toss, and only the flight stretches the dough.
-  So aiming and the forecast leave it alone.
+- Only Start over, choosing a recipe, Try again, Next recipe and Play from here make a new game,
+  once the page has loaded. Each first finds that no game is half played, or else gets a yes.
+- Once a game has begun, only the Toss button or letting go of a drag uses a toss, and only the
+  flight stretches the dough. So aiming and the forecast leave it alone.
 - Only the end of a game and the mute button write to the browser's storage.
 
 The first two cover new code in session.stet too, even a call of `first_game()`. They don't cover
@@ -115,8 +133,8 @@ These are **only tested**:
 - Torn patches are grouped into the right holes, and each quarter has the right place and name.
 - The tags, outlines, colors and rings are drawn where the score says, and the letters keep their
   contrast. A flaw's tag is inside the picture, and up to twelve hide neither a flaw nor each other.
-- Each recipe's table and its words' boxes, that no word is printed twice, that fresh dough has no
-  tears, and that every recipe can earn three stars.
+- Each recipe's table and its words' boxes, that no word is printed twice, and that every recipe can
+  earn three stars.
 - The flight: what lift, spin and grip do, that some of the stretch springs back, and that thin
   dough gives way sooner. It's made for play, and isn't real physics.
 - The sheet never folds or laps over itself, at any step. The proof about words goes patch by patch,
@@ -125,12 +143,18 @@ These are **only tested**:
   aren't proved impossible are checked at run time.
 - The page: its figures, the words that it marks, some of the canvas's pixels, that the sliders and
   the drag set the aim, and drags that are interrupted.
-- The dashed lines go round all the dough that's left, and the last picture takes in every tear.
+- The dashed lines go round all the dough that's left, are smooth, and lie on the table before the
+  last toss. The last picture takes in every tear.
+- The notebook: what its lines say, which have buttons, that the sliders follow the old game and no
+  other, and that it works by keyboard and fits the window. No screen reader has been tried on it.
+- A best game is kept under its own recipe, and outlasts a reload and another tab's tie. A damaged
+  one is dropped, and costs nothing else.
 - A finished game's result is added to the saved bests, which outlast a reload, a worse game and a
   second tab's game. A best that can't be read is dropped, and the others are kept. A save that
   isn't JSON at all counts as no bests.
 - Mute, here or in another tab, silences every sound of a game at once, and Unmute brings none back.
-  test/mute.py measures what would reach the speakers, but nobody has listened to it.
+  Play from here is silent. test/mute.py measures what would reach the speakers, but nobody has
+  listened to it.
 
 ## Where the brief was silent
 
@@ -143,6 +167,12 @@ These are **only tested**:
 - A part is too small to see if it's under about a fifth of its word's box, and halving the box
   finds no piece 16 mm long that it fills. A word gets one ring at most, and its tag moves down if
   it would hide that.
+- The notebook shows one game at a time. A toss or Play from here turns it to this game.
+- A toss of a sheet that's already all holes has no thickness, so its line says "nothing whole".
+- After Play from here, a slider that's moved during a flight still goes to the old game's next
+  toss.
+- To make room for the notebook, the gauge is under the picture, unless the window is wide enough
+  for three columns.
 - A "bare" tag points at the table's corner if that's bare, and otherwise at another bare spot.
 - A grip that falls in a hole slides to the nearest dough.
 - Holes are drawn with rounded corners, and thickness is blended between patches. "Color the dough
@@ -151,13 +181,15 @@ These are **only tested**:
 ## The code
 
 In site/src, rules/ has the game, with no vars or views. Begin with sheet.stet, flight.stet and
-game.stet. drawing/ paints a game on the canvas, starting from scene.stet. session.stet holds the
-game, play.stet aims and flies a toss, and app.stet has the claims about the whole page. The other
-files are its parts. test/ has the script that listens to Mute.
+game.stet. course.stet is only for the proofs, and says what any tosses lead to. drawing/ paints a
+game on the canvas, starting from scene.stet. session.stet holds the game, play.stet aims and flies
+a toss, and app.stet has the claims about the whole page. The other files are its parts. test/ has
+the script that listens to Mute.
 
-The page uses Stet's look, icons, dialog and tooltips. It leaves out these parts:
+The page uses Stet's look, icons, dialog and tooltips, and its tabs and data table for the notebook.
+It leaves out these parts:
 
-- widgets/tabs, because an arrow key there selects the next tab, and choosing a recipe ends the
-  game.
+- widgets/tabs for the recipes, because an arrow key there selects the next tab, and choosing a
+  recipe ends the game.
 - widgets/shortcuts, because the only key of the page's own is Escape during a drag.
-- extra/data_table, because the score and the gauge are a few labeled figures, and not tables.
+- extra/data_table for the score and the gauge, which are a few labeled figures, and not tables.

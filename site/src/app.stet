@@ -24,7 +24,8 @@ claim before session.restart(_, _) {
   session.is_half_played returned false or dialog.confirm returned true
 }
 
-// Only the button or the end of a drag uses up a toss, and only its flight stretches the dough.
+// Once a game has begun, only the button or the end of a drag uses up a toss, and only its flight
+// stretches the dough.
 claim never uses session.throw except [controls.TossButton, play.finish_drag]
 claim never uses session.step except [play.fly]
 
