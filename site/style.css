@@ -175,7 +175,7 @@ button.big { min-height: 2.75rem; font-size: 1.05rem; font-weight: 600; }
 .help button { width: 100%; }
 
 /* A wide window has room for the notebook in a column of its own, and for a larger picture. */
-@media (min-width: 84rem) and (min-aspect-ratio: 19 / 10) {
+@media (min-width: 78rem) and (min-aspect-ratio: 7 / 4) {
   main {
     grid-template-columns: minmax(0, max(32rem, (100dvh - 10.5rem) * 4 / 3)) 21rem clamp(21rem, 24vw, 31rem);
     grid-template-areas: "header header header" "scene turn notebook" "scene gauge notebook";
