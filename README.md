@@ -30,7 +30,8 @@ It's written in Stet, whose pages are experimental. It has been tried only in Ch
   patches. A ring marks a part that's too small to see.
 - **The gauge says how much of the dough is torn,** rounded up to a whole gram. It and the thickness
   colors show whole dough under 0.135 mm as Fragile, which still scores.
-- **Grip side reads "center"** while Grip off center is 0%, and keeps its setting.
+- **Grip side gives the side and its degrees,** as in "far right, 45°". It reads just "center" while
+  Grip off center is 0%, and keeps its setting.
 - **Mute silences every sound at once,** and Unmute doesn't bring those back.
 - **The recipe under the score names each lost word's cause,** with the same word as its tag.
 - **Before the last toss, the dashes lie on the table,** under the held sheet, and hang over its
@@ -51,9 +52,23 @@ It's written in Stet, whose pages are experimental. It has been tried only in Ch
   The sliders hold that line's toss, and move to the old game's next as each toss lands. It asks
   before throwing away a half-played game, and waits while words are marked.
 
+## After a reload
+
+- **The tab has its half-played game back:** the recipe, the lines, the dough and the tosses still
+  to come. Nothing is asked, flown or heard. It's an ordinary game, and gets the same lines and
+  score as it would have without the reload. It counts toward no best until it's scored.
+- **A toss that was in the air has landed,** since no toss is given back and a tear stays. If it was
+  the fifth, the page opens on its score, which counts, and the words are marked in silence.
+- **The sliders hold the last toss.** In a game begun by Play from here, they hold the old game's
+  next toss, and go on following it. An aim that wasn't tossed isn't kept.
+- **A game that was scored or thrown away doesn't come back.** Its recipe stays chosen, as does one
+  that hasn't been tossed yet.
+- **Each tab has its own game,** and a new tab begins with fresh Apple dough.
+- **A kept game that's damaged is dropped,** for fresh Apple dough, and costs no best. If the
+  browser can't store the game, it still plays, and a reload gives fresh Apple dough.
+
 ## Limits
 
-- A half-played game isn't kept over a reload.
 - Play from here works through the earlier tosses, and the page waits for that. Four of the longest
   took about half a second in Chromium on a server's core, so a slow phone may need over a second.
 - A saved game counts as damaged if a part is missing or out of range, or no sheet could earn its
