@@ -204,3 +204,8 @@ button.big { min-height: 2.75rem; font-size: 1.05rem; font-weight: 600; }
   .toss-count, .controls button { grid-column: 1 / -1; }
   .slider { align-content: start; }
 }
+
+/* A long side would wrap beside its label, and move the slider from under the finger. */
+@media (max-width: 28rem) {
+  .slider.side .number { grid-area: 3 / 1 / auto / -1; }
+}

@@ -18,19 +18,32 @@ test "the sliders say what they're set to" {
   set_time_limit(120s)
   tab = open_game()
   set_sliders(tab, toss_of(10, 20, 30, 225))
-  expect sliders(tab) == ["10%", "20%", "30%", "near left"]
+  expect sliders(tab) == ["10%", "20%", "30%", "near left, 225°"]
 }
 
 test "a centered grip has no side, and the slider keeps its setting" {
   set_time_limit(120s)
-  (bearing, side) = each((90, "right"), (225, "near left"))
+  (bearing, side) = each((45, "far right"), (90, "right"), (225, "near left"))
   tab = open_game()
   set_sliders(tab, toss_of(10, 20, 0, bearing))
   expect sliders(tab)[3] == "center" and tab.attribute("Grip side", "aria-valuetext") == "center"
   expect tab.value("Grip side") == "{bearing}"
   tab.type("Grip off center", "1")
-  expect sliders(tab)[3] == side
+  expect sliders(tab)[3] == "{side}, {bearing}°"
   expect tab.attribute("Grip side", "aria-valuetext") == "{side}, {bearing} degrees"
+}
+
+test "the longest side moves neither its slider nor Toss, at any width" {
+  set_time_limit(120s)
+  tab = open_game()
+  for width in [320, 360, 390, 450, 700, 1280] {
+    tab.resize(width, 800)
+    set_sliders(tab, toss_of(40, 45, 0, 157))
+    centered = (tab.bounding_box("Grip side"), tab.bounding_box("Toss"))
+    tab.type("Grip off center", "1")
+    expect sliders(tab)[3] == "near right, 157°"
+    expect (tab.bounding_box("Grip side"), tab.bounding_box("Toss")) == centered
+  }
 }
 
 test "a double click makes one toss" {

@@ -75,9 +75,9 @@ view SideSlider(grip: Grip) {
   is_centered = grip.reach == 0
   side = if is_centered { "center" } else { wording.side(grip.bearing) }
 
-  <label class="slider">
+  <label class="slider side">
     <b>"Grip side"</b>
-    <span class="number">{side}</span>
+    <span class="number">{if is_centered { side } else { "{side}, {grip.bearing}°" }}</span>
     <input
       type="range"
       aria-label="Grip side"

@@ -24,7 +24,7 @@ test "a click moves the grip and its marker, and doesn't toss" {
   point_at(tab, 400.0, 375.0)
   tab.pointer_down()
   tab.pointer_up()
-  expect sliders(tab)[..2] == ["40%", "45%"] and sliders(tab)[3] == "left"
+  expect sliders(tab)[..2] == ["40%", "45%"] and sliders(tab)[3] == "left, 270°"
   expect color_at(tab, 400.0, 375.0).g < 80 and color_at(tab, 500.0, 385.0).g > 180
   expect tosses_made(tab) == 0
 }
