@@ -1,6 +1,6 @@
 // The game that's being played. No other file can change it, so these are all the ways that it does
 // change, and the claims in app.stet say who may use each one.
-import ./rules/game { Game, carries_on }
+import ./rules/game { Game, carries_on, tosses_per_game }
 import ./rules/line { tosses_in }
 import ./rules/recipe { Recipe }
 import ./rules/replay { game_after }
@@ -24,6 +24,7 @@ pub fn first_game() -> Game { Game(:apple) }
 
 // The new game has these tosses already made.
 pub fn restart(recipe: Recipe, made: [Toss]) {
+  require made.size < tosses_per_game
   claim @current.recipe == recipe and @current.tosses_made == made.size
   claim @current.phase is :aiming and tosses_in(@current.lines) == made
 

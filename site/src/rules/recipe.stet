@@ -1,4 +1,5 @@
 // Each recipe has its own ball of dough, and is printed on the cloth of its own table.
+import json { Json }
 import ./geometry { Box, microns_per_mm }
 import ./rolling { Ball }
 
@@ -8,6 +9,8 @@ pub table Recipe | label: Str | title: Str        | width: Int | depth: Int {
   cheese         | "Cheese"   | "Topfenstrudel"   | 1400       | 660
   cherry         | "Cherry"   | "Weichselstrudel" | 1240       | 860
 }
+
+Recipe is Json
 
 pub fn Recipe.next(self) -> Recipe { Recipe.all[(Int(self) + 1) % Recipe.all.size] }
 

@@ -6,8 +6,14 @@ import ./recipe { Recipe }
 import ./toss { Toss }
 
 pub fn game_after(recipe: Recipe, tosses: [Toss]) -> Game {
-  require tosses.size < tosses_per_game
-  claim result.recipe == recipe and result.tosses_made == tosses.size and result.phase is :aiming
+  require tosses.size <= tosses_per_game
+  claim result.recipe == recipe and result.tosses_made == tosses.size
+  claim if tosses.size < tosses_per_game {
+    result.phase is :aiming
+  } else {
+    result.phase is :scored(_)
+  }
+
   claim tosses_in(result.lines) == tosses
 
   var game = Game(recipe)
