@@ -7,6 +7,7 @@ import ./gauge { Gauge }
 import ./header { Header }
 import ./notebook { Notebook }
 import ./play
+import ./reload
 import ./results { Results }
 import ./rules/game { Game }
 import ./rules/replay
@@ -32,14 +33,15 @@ claim never uses session.step except [play.fly]
 // Not even session.stet may toss, step or roll out dough by another way.
 claim never uses Game.toss except [session.throw, replay.game_after]
 claim never uses Game.step except [session.step, replay.game_after]
-claim never uses Game.new except [replay.game_after, session.first_game]
-claim never uses replay.game_after except [session.restart]
+claim never uses Game.new except [replay.game_after]
+claim never uses replay.game_after except [session.restart, session.first_game]
 claim never uses Sheet.new except [Game.new, Game.step, forecast.follow_aim]
 
-// A best is saved only for a finished game, and nothing but the mute button saves anything else.
+// A best is saved only for a finished game, and all else that's saved is Mute and the tab's game.
 claim never uses bests.record except [play.finish_game]
 claim never uses best_games.offer except [play.finish_game]
-claim never uses Storage.set except [bests.record, best_games.offer, sound.toggle]
+claim never uses Storage.set except [bests.record, best_games.offer, sound.toggle, reload.keep]
+claim never uses reload.keep except [play.keep_game]
 
 view Page() {
   // The first game is made only as the page loads. A claim at the top level can't name a var.

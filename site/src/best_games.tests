@@ -1,15 +1,8 @@
-import test_tabs { BrowserTab, css, wait }
+import test_tabs { css, wait }
 import ./rules/plays { opening_then, played, tearing_tosses, toss_of }
-import ./steps { lines, make_tosses, open_game, outcomes, save_best_game }
+import ./steps { best_score, lines, make_tosses, open_game, outcomes, save_best_game }
 
 with test_tabs
-
-// Turns the notebook to the best game, and returns its points and stars.
-fn best_score(tab: BrowserTab) -> Text {
-  tab.click("Best game")
-  if tab.has_text(css(".notebook"), "has no best game yet") { return "none" }
-  "{tab.texts(css(".best-score > span"))[0]}, {tab.name_of(css(".best-score .stars"))}"
-}
 
 test "the first finished game is the best, of its own recipe, and outlasts a reload" {
   set_time_limit(120s)
@@ -93,9 +86,9 @@ test "old bests stay, and a damaged game costs neither them nor another recipe's
     expect best_score(tab) == "none" and tab.count(css("#recipe-apple .earned")) == 3
     tab.click(css("#recipe-cheese"))
     expect best_score(tab) == "Cheese: 24 points, 0 of 3 stars"
+    tab.click(css("#recipe-apple"))
   }
 
-  tab.click(css("#recipe-apple"))
   make_tosses(tab, List.filled(5, toss_of(0, 0, 0, 90)))
   expect tab.is_visible("New best game") and tab.is_visible("Your best is 370, out of 370.")
   expect tab.stored(:local, "bests") == old_bests

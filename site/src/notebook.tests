@@ -2,7 +2,7 @@ import test_tabs { BoundingBox, BrowserTab, becomes_true, css, wait }
 import ./rules/plays { opening_then, tearing_tosses, toss_of }
 import ./rules/toss { Toss }
 import ./steps {
-  aim, lines, make_tosses, open_game, outcomes, save_best_game, set_sliders, toss_as_aimed,
+  aim, lines, make_tosses, open_game, outcomes, points_and_stars, save_best_game, set_sliders, toss_as_aimed,
 }
 
 with test_tabs
@@ -66,10 +66,6 @@ fn open_with_best_game(tosses: [Toss] = opening_then(toss_of(50, 23, 5, 45))) ->
 fn play_best_from(tab: BrowserTab, number: Int) {
   tab.click("Best game")
   tab.click("Play from here, toss {number}")
-}
-
-fn points_and_stars(tab: BrowserTab) -> (Text, Int) {
-  (tab.texts(css(".total dd"))[0], tab.count(css(".verdict .earned")))
 }
 
 test "a game's lines have no buttons until it's scored, and they wait while words are marked" {

@@ -3,9 +3,11 @@ import widgets/dialog
 import ./best_games
 import ./bests
 import ./drawing/pose { Pose, held_height }
+import ./reload
 import ./rules/best_game { FinishedGame }
 import ./rules/flight { step_seconds }
 import ./rules/geometry { Vector }
+import ./rules/kept_game { FollowedTosses, KeptGame }
 import ./rules/recipe { Recipe }
 import ./rules/swipe { Swipe }
 import ./rules/toss { Grip, Toss, centered, is_within_reach, share }
@@ -14,10 +16,9 @@ import ./sound
 
 const first_aim = Toss { lift: 40, spin: 45, grip: centered }
 
-pub var aim = first_aim
+pub var aim = reload.found.aim() else first_aim
 
-// These are the tosses of the game that this one was played on from, if there is one.
-var followed: List<Toss> = []
+var followed: FollowedTosses = reload.found.followed
 
 pub var drag: Swipe? = none
 var seconds_since_step = 0.0
@@ -51,6 +52,8 @@ pub fn may_start() -> Bool {
   await dialog.confirm("Throw this sheet away?", accept: "Throw it away", decline: "Keep it")
 }
 
+fn keep_game() { reload.keep(KeptGame.of(session.current, @followed)) }
+
 // The game begins with fresh dough, or else plays on from one of an old game's tosses.
 pub fn start(recipe: Recipe, old_tosses: List<Toss> = [], made: Size = 0) {
   session.restart(recipe, old_tosses[..made])
@@ -59,6 +62,7 @@ pub fn start(recipe: Recipe, old_tosses: List<Toss> = [], made: Size = 0) {
   @drag = none
   @words_marked = 0
   @is_new_best_game = false
+  keep_game()
 }
 
 pub fn set_aim(toss: Toss) {
@@ -76,6 +80,7 @@ pub fn set_grip(grip: Grip) {
 pub fn toss_dough() {
   @drag = none
   if not session.throw(@aim) { return }
+  keep_game()
   @is_calm = Window.matches_media("(prefers-reduced-motion: reduce)")
   sound.whoosh(@aim.seconds_aloft(), share(@aim.spin))
 }
@@ -149,6 +154,7 @@ task finish_game {
   bests.record(session.current.recipe, result)
   finished = FinishedGame.of(session.current) else panic("a scored game is finished")
   @is_new_best_game = best_games.offer(session.current.recipe, finished)
+  keep_game()
   for verdict in result.verdicts {
     await sleep(70ms)
     @words_marked += 1

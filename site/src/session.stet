@@ -1,5 +1,6 @@
 // The game that's being played. No other file can change it, so these are all the ways that it does
 // change, and the claims in app.stet say who may use each one.
+import ./reload
 import ./rules/game { Game, carries_on, tosses_per_game }
 import ./rules/line { tosses_in }
 import ./rules/recipe { Recipe }
@@ -20,7 +21,7 @@ fn check_untouched() {
   if @current != @as_last_left { panic("only restart, throw and step may change the game") }
 }
 
-pub fn first_game() -> Game { Game(:apple) }
+pub fn first_game() -> Game { game_after(reload.found.recipe, reload.found.tosses) }
 
 // The new game has these tosses already made.
 pub fn restart(recipe: Recipe, made: [Toss]) {

@@ -53,6 +53,17 @@ pub fn lines(tab: BrowserTab) -> List<Text> {
 
 pub fn outcomes(tab: BrowserTab) -> List<Text> { tab.texts(css(".notebook td:nth-child(6)")) }
 
+// Turns the notebook to the best game, and returns its points and stars.
+pub fn best_score(tab: BrowserTab) -> Text {
+  tab.click("Best game")
+  if tab.has_text(css(".notebook"), "has no best game yet") { return "none" }
+  "{tab.texts(css(".best-score > span"))[0]}, {tab.name_of(css(".best-score .stars"))}"
+}
+
+pub fn points_and_stars(tab: BrowserTab) -> (Text, Int) {
+  (tab.texts(css(".total dd"))[0], tab.count(css(".verdict .earned")))
+}
+
 // Converts from the picture's units, in which it's 1000 by 750, to pixels.
 pub fn pixel(tab: BrowserTab, x: F64, y: F64) -> (F64, F64) {
   scale = tab.bounding_box(css("canvas")).width / 1000.0
