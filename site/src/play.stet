@@ -25,6 +25,9 @@ var seconds_since_step = 0.0
 var is_calm = false
 pub var is_new_best_game = false
 
+// A reload during the last toss opens on the score, before any click has allowed sound.
+var has_tossed_since_load = false
+
 // The words are marked on the table one at a time, as if someone were reading them out.
 pub var words_marked = 0
 
@@ -81,6 +84,7 @@ pub fn toss_dough() {
   @drag = none
   if not session.throw(@aim) { return }
   keep_game()
+  @has_tossed_since_load = true
   @is_calm = Window.matches_media("(prefers-reduced-motion: reduce)")
   sound.whoosh(@aim.seconds_aloft(), share(@aim.spin))
 }
@@ -158,6 +162,6 @@ task finish_game {
   for verdict in result.verdicts {
     await sleep(70ms)
     @words_marked += 1
-    if verdict == :legible { sound.chime(F64(@words_marked) / F64(result.verdicts.size)) }
+    if verdict == :legible and @has_tossed_since_load { sound.chime(F64(@words_marked) / F64(result.verdicts.size)) }
   }
 }

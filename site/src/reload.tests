@@ -1,7 +1,7 @@
 import test_tabs { BrowserTab, css, open_blank_tab, wait }
 import ./rules/plays { perfect_tosses, tearing_tosses, toss_of }
 import ./steps {
-  aim, best_score, lines, make_tosses, open_game, outcomes, points_and_stars, sliders,
+  aim, best_score, lines, make_tosses, open_game, outcomes, points_and_stars, set_sliders, sliders,
   toss_as_aimed,
 }
 
@@ -163,4 +163,37 @@ test "if the storage fills up, a reload brings back no older state of the game" 
 
   reload_page(tab)
   expect progress(tab) == "Apple, Toss 1 of 5" and lines(tab) == []
+}
+
+test "a reload in mid-air lands the toss, so it takes back neither that nor its tears" {
+  set_time_limit(120s)
+  tab = open_game()
+  tab.click(css("#recipe-cheese"))
+  make_tosses(tab, [toss_of(100, 63, 36, 70)])
+  set_sliders(tab, toss_of(100, 100, 82, 70))
+  tab.click("Toss")
+  wait(each(0s, 2s))
+  tab.type("Spin", "10")
+  expect tab.is_visible("In the air…")
+  reload_page(tab)
+  expect progress(tab) == "Cheese, Toss 3 of 5" and outcomes(tab) == ["0.384 mm", "41 patches torn"]
+  expect aim(tab) == "100 100 82 70" and not tab.is_visible("In the air…")
+}
+
+test "a reload during the last toss opens on the score, which counts" {
+  set_time_limit(120s)
+  tab = open_game()
+  make_tosses(tab, perfect_tosses(:apple)[..4])
+  set_sliders(tab, perfect_tosses(:apple)[4])
+  tab.click(css("#toss"))
+  wait(1s)
+  expect tab.is_visible("In the air…") and tab.stored_keys(:local) == []
+  reload_page(tab)
+  expect outcomes(tab)[4] == "0.126 mm" and points_and_stars(tab) == ("370", 3)
+  expect tab.is_visible("New best game") and tab.is_disabled("Try again")
+
+  // The words are still being marked, but the game has been scored.
+  reload_page(tab)
+  expect progress(tab) == "Apple, Toss 1 of 5" and tab.count(css("#recipe-apple .earned")) == 3
+  expect best_score(tab) == "Apple: 370 points, 3 of 3 stars"
 }

@@ -1,4 +1,4 @@
-// Plays the game, and listens to what Mute does. mute.py runs this.
+// Plays the game, and listens to what Mute and a reload do. mute.py runs this.
 const failures = []
 
 function expect(isTrue, rule) { if (!isTrue) failures.push(`failed: ${rule}`) }
@@ -74,12 +74,49 @@ async function playOnFromATornSheet() {
   await click(named("Throw it away"))
 }
 
+// These are the parts of the test that come after each reload.
+const afterReload = {
+  async halfPlayed() {
+    await untilShown("Toss 3 of 5")
+    expect(!await hears(3), "the earlier tosses aren't heard again")
+    await toss(40, 40)
+    expect(await hears(0.5), "a toss after a reload is heard")
+    await untilShown("Toss 4 of 5")
+    await toss(40, 40)
+    await untilShown("Toss 5 of 5")
+    await toss(40, 25)
+    await reloadThen("lastTossInTheAir")
+  },
+
+  async lastTossInTheAir() {
+    await untilShown("Try again")
+    while (document.querySelector(".results button:disabled")) await pause()
+    expect(document.querySelector(".verdict .earned"), "some words scored, and so could chime")
+    expect(!await hears(3), "a game that's scored as the page loads is silent")
+  },
+}
+
+// This never returns. The page that loads carries on with the test, and reports the failures.
+function reloadThen(part) {
+  sessionStorage.setItem("test", JSON.stringify({ part, failures }))
+  location.reload()
+  return new Promise(() => {})
+}
+
 async function run() {
+  const earlier = JSON.parse(sessionStorage.getItem("test"))
+  if (earlier) {
+    failures.push(...earlier.failures)
+    return afterReload[earlier.part]()
+  }
+
   await untilShown("Toss 1 of 5")
   await muteAfterEachTossOfAGame("here", () => click(labeled("Mute")))
   await muteAfterEachTossOfAGame("in another tab", muteInAnotherTab)
   await playOnFromATornSheet()
   await muteHalfASecondIntoAToss()
+  await untilShown("Toss 3 of 5")
+  await reloadThen("halfPlayed")
 }
 
 run()
