@@ -95,6 +95,7 @@ test "the help gives the limits, explains the notebook, and closes" {
   expect tab.has_text(css("dialog"), "The whole box round a word counts")
   expect tab.has_text(css("dialog"), "More stars win, and then more points")
   expect tab.has_text(css("dialog"), "Play from here, on a line of a finished game")
+  expect tab.has_text(css("dialog"), "A reload keeps your half-played game")
   tab.click("To the kitchen")
   expect tab.count(css("dialog")) == 0
 }

@@ -15,6 +15,7 @@ pub view Help(on.close) {
       <li><b>"Spin"</b>" thins the dough most where you hold it, so grip the thick parts."</li>
       <li><b>"Lift"</b>" from an off-center grip draws it out long, to reach the corners."</li>
       <li>"It stretches further in the air than it stays, and thin parts give way first."</li>
+      <li>"A reload keeps your half-played game, as long as you stay in this tab."</li>
     </ul>
     <h2>"Oma's rules"</h2>
     <ul>
