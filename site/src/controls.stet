@@ -77,7 +77,9 @@ view SideSlider(grip: Grip) {
 
   <label class="slider side">
     <b>"Grip side"</b>
-    <span class="number">{if is_centered { side } else { "{side}, {grip.bearing}°" }}</span>
+    <span class="number">
+      {if is_centered { side } else { "{side}, {grip.bearing}°" }}
+    </span>
     <input
       type="range"
       aria-label="Grip side"

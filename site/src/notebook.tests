@@ -2,7 +2,8 @@ import test_tabs { BoundingBox, BrowserTab, becomes_true, css, wait }
 import ./rules/plays { opening_then, tearing_tosses, toss_of }
 import ./rules/toss { Toss }
 import ./steps {
-  aim, lines, make_tosses, open_game, outcomes, points_and_stars, save_best_game, set_sliders, toss_as_aimed,
+  aim, lines, make_tosses, open_game, outcomes, points_and_stars, save_best_game, set_sliders,
+  toss_as_aimed,
 }
 
 with test_tabs

@@ -59,6 +59,8 @@ fn keep_game() { reload.keep(KeptGame.of(session.current, @followed)) }
 
 // The game begins with fresh dough, or else plays on from one of an old game's tosses.
 pub fn start(recipe: Recipe, old_tosses: List<Toss> = [], made: Size = 0) {
+  claim after session.restart(_, _) returned _ { reload.keep called }
+
   session.restart(recipe, old_tosses[..made])
   @followed = old_tosses
   @aim = old_tosses.get(made) else first_aim
@@ -81,6 +83,8 @@ pub fn set_grip(grip: Grip) {
 }
 
 pub fn toss_dough() {
+  claim after session.throw(_) returned true { reload.keep called }
+
   @drag = none
   if not session.throw(@aim) { return }
   keep_game()
@@ -162,6 +166,8 @@ task finish_game {
   for verdict in result.verdicts {
     await sleep(70ms)
     @words_marked += 1
-    if verdict == :legible and @has_tossed_since_load { sound.chime(F64(@words_marked) / F64(result.verdicts.size)) }
+    if verdict == :legible and @has_tossed_since_load {
+      sound.chime(F64(@words_marked) / F64(result.verdicts.size))
+    }
   }
 }

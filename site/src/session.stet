@@ -21,7 +21,11 @@ fn check_untouched() {
   if @current != @as_last_left { panic("only restart, throw and step may change the game") }
 }
 
-pub fn first_game() -> Game { game_after(reload.found.recipe, reload.found.tosses) }
+pub fn first_game() -> Game {
+  claim result.recipe == reload.found.recipe and tosses_in(result.lines) == reload.found.tosses
+
+  game_after(reload.found.recipe, reload.found.tosses)
+}
 
 // The new game has these tosses already made.
 pub fn restart(recipe: Recipe, made: [Toss]) {

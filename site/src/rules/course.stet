@@ -35,6 +35,22 @@ pub spec fn landing_from(now: Instant) -> Instant? {
   if next.flight.steps >= 270 or next.flight.is_over() { next } else { landing_from(next) }
 }
 
+// No dough has moved from one patch to another, and no hole has healed.
+pub spec fn keeps_its_patches(before: Sheet, after: Sheet) -> Bool {
+  after.patches.size == before.patches.size and every i, patch in before.patches {
+    after.patches[i].volume == patch.volume and (after.patches[i].is_torn or not patch.is_torn)
+  }
+}
+
+pub proof fn landing_keeps_the_patches(now: Instant) {
+  decreases 270 - now.flight.steps
+  claim if landing_from(now) is some(landed) { keeps_its_patches(now.dough, landed.dough) }
+
+  if next_instant(now) is some(next) and now.flight.steps < next.flight.steps < 270 {
+    landing_keeps_the_patches(next)
+  }
+}
+
 pub spec fn landing_after(recipe: Recipe, earlier: [Toss], toss: Toss) -> Instant? {
   decreases (earlier.size, 1)
 

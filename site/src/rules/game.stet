@@ -1,5 +1,8 @@
 // One game is five tosses of one sheet, and then its score.
-import ./course { Instant, dough_after, landing_after, landing_from, line_after, next_instant }
+import ./course {
+  Instant, dough_after, keeps_its_patches, landing_after, landing_from, landing_keeps_the_patches,
+  line_after, next_instant,
+}
 import ./flight { Flight }
 import ./line { Line, tears_in, tosses_in }
 import ./recipe { Recipe, ball_for }
@@ -84,6 +87,21 @@ pub spec fn carries_on(before: Game, after: Game) -> Bool {
       after.dough.patches[i].volume == patch.volume
         and (after.dough.patches[i].is_torn or not patch.is_torn)
     }
+}
+
+pub proof fn tears_outlast_the_flight(game: Game) {
+  claim if game.phase is :flying(flight)
+      and landing_after(game.recipe, tosses_in(game.lines), flight.toss) is some(landed) {
+    keeps_its_patches(game.dough, landed.dough)
+  }
+
+  if game.phase is :flying(flight) {
+    landing_keeps_the_patches(Instant {
+      dough: game.dough,
+      flight,
+      thinnest: game.thinnest_since_throw,
+    })
+  }
 }
 
 pub fn Game.new(recipe: Recipe) -> Game {
