@@ -12,7 +12,8 @@ or press Escape, to call the toss off. The sliders and the Toss button do the sa
   further in the air than it stays, so leave a margin on the gauge.
 - A word is worth 10 points, and each percent of the table that's covered is worth 1.
 - There are three recipes. Each always has the same table and the same lumps, so it can be learned.
-  Your browser keeps your best results, and a notebook lets you play on from any toss.
+  Your browser keeps your best results, and a notebook lets you play on from any toss. A reload
+  keeps the game that you're playing.
 
 It's written in Stet, whose pages are experimental. It has been tried only in Chromium.
 
@@ -71,9 +72,11 @@ It's written in Stet, whose pages are experimental. It has been tried only in Ch
 
 - Play from here works through the earlier tosses, and the page waits for that. Four of the longest
   took about half a second in Chromium on a server's core, so a slow phone may need over a second.
+  A reload waits in the same way, and the five longest added about 0.85 seconds to it.
 - A saved game counts as damaged if a part is missing or out of range, or no sheet could earn its
   score. A number that's changed to another possible one isn't noticed. Play from here goes by the
-  tosses alone, so the game that it begins is a true one even then.
+  tosses alone, so the game that it begins is a true one even then. So does a reload.
+- A browser's Duplicate Tab copies the kept game, and the two tabs then play on separately.
 - Two tabs that finish within a few milliseconds of each other may lose one result, since a browser
   has no lock on its storage.
 
@@ -117,6 +120,12 @@ These are **proved**, for calls that return without a panic:
   passes the right ones is only tested.
 - **A best game gives way exactly when it's offered more stars, or as many and more points.** What's
   offered has the scored game's lines, points and stars. Saving it and reading it are only tested.
+- **What's kept of an unscored game makes that game again,** with the same recipe, dough, lines and
+  tosses left. A toss that was in the air has landed, and even then no toss is given back, no line
+  changes and no hole heals. Of a scored game, only the recipe is kept.
+- **A kept game is read back as it was written,** and the page's first game has just the recipe and
+  tosses that were read. Text that's missing or can't be read gives fresh Apple dough. That the
+  right game reaches the tab's storage, and which texts count as damaged, are only tested.
 
 Those proofs don't trust the code's formulas for a patch's area or for the points that it holds.
 They're proved against Heron's formula and the weighted averages of the corners, either way up.
@@ -131,7 +140,8 @@ proved or checked by the compiler, and rest on Stet's experimental model of a pa
   once the page has loaded. Each first finds that no game is half played, or else gets a yes.
 - Once a game has begun, only the Toss button or letting go of a drag uses a toss, and only the
   flight stretches the dough. So aiming and the forecast leave it alone.
-- Only the end of a game and the mute button write to the browser's storage.
+- Only the end of a game saves a best. Apart from that, only the mute button and keeping the tab's
+  game write to the browser's storage.
 
 The first two cover new code in session.stet too, even a call of `first_game()`. They don't cover
 putting back an earlier copy of a game, or one that's kept in a constant, which is only tested. The
@@ -167,9 +177,12 @@ These are **only tested**:
 - A finished game's result is added to the saved bests, which outlast a reload, a worse game and a
   second tab's game. A best that can't be read is dropped, and the others are kept. A save that
   isn't JSON at all counts as no bests.
+- After a reload: what the sliders hold, that a scored or thrown-away game doesn't come back, that
+  each tab has its own, and that a damaged game or a full storage stops no game. A damaged one
+  costs no best.
 - Mute, here or in another tab, silences every sound of a game at once, and Unmute brings none back.
-  Play from here is silent. test/mute.py measures what would reach the speakers, but nobody has
-  listened to it.
+  Play from here and a reload are silent. test/mute.py measures what would reach the speakers, but
+  nobody has listened to it.
 
 ## Where the brief was silent
 
@@ -189,6 +202,7 @@ These are **only tested**:
 - To make room for the notebook, the gauge is under the picture, unless the window is wide enough
   for three columns.
 - A "bare" tag points at the table's corner if that's bare, and otherwise at another bare spot.
+- On a phone, Grip side's reading is under its slider, where it has room.
 - A grip that falls in a hole slides to the nearest dough.
 - Holes are drawn with rounded corners, and thickness is blended between patches. "Color the dough
   by thickness" shows the exact patches that are scored.
@@ -198,8 +212,8 @@ These are **only tested**:
 In site/src, rules/ has the game, with no vars or views. Begin with sheet.stet, flight.stet and
 game.stet. course.stet is only for the proofs, and says what any tosses lead to. drawing/ paints a
 game on the canvas, starting from scene.stet. session.stet holds the game, play.stet aims and flies
-a toss, and app.stet has the claims about the whole page. The other files are its parts. test/ has
-the script that listens to Mute.
+a toss, reload.stet keeps the tab's game, and app.stet has the claims about the whole page. The
+other files are its parts. test/ has the script that listens to Mute and to a reload.
 
 The page uses Stet's look, icons, dialog and tooltips, and its tabs and data table for the notebook.
 It leaves out these parts:
