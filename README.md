@@ -77,84 +77,85 @@ It's written in Stet, whose pages are experimental. It has been tried only in Ch
   score. A number that's changed to another possible one isn't noticed. Play from here goes by the
   tosses alone, so the game that it begins is a true one even then. So does a reload.
 - A browser's Duplicate Tab copies the kept game, and the two tabs then play on separately.
-- Two tabs that finish within a few milliseconds of each other may lose one result, since a browser
-  has no lock on its storage.
+- Two tabs that finish within about a tenth of a second of each other may lose one result, since a
+  browser has no lock on its storage.
 
 ## The rules that it keeps
 
 The sheet is a mesh of 1,176 triangular patches. Each has a fixed volume, and its thickness is that
 volume over its area. The rules work in whole microns.
 
-These are **proved**, for calls that return without a panic:
+**One bug gets round these rules.** If a tab has opened the game twice, the Back button can bring
+back the first visit's game, which then replaces the newer one unasked. That gives back tosses and
+heals tears. The proofs don't cover Back and Forward. REVIEWS.md has the steps.
+
+These are **proved** of the game's rules, unless the code panics. What the page shows of them, and
+what it saves in the browser and fetches back, are only tested.
 
 - **Stretching never changes the amount of dough,** in the sheet or in any patch. A torn patch keeps
   its dough, which you can think of as the rolled lip of the hole.
-- **A patch tears exactly when it gets thinner than 0.10 mm,** at any step of a flight. A game
-  can't begin with a tear in dough that's thick enough, either.
+- **A patch tears exactly when it gets thinner than 0.10 mm,** at any step of a flight.
 - **A tear stays** for the rest of the game.
 - **A game's total weight never changes, and its torn weight never falls.** The torn weight is that
-  of the torn patches, rounded up to a gram. That the gauge prints those two is only tested.
+  of the torn patches, rounded up to a gram.
 - **A word scores once, and only under unbroken dough thinner than 0.30 mm.** Every point of its box
   has to be under the sheet, and none may be in a patch that's torn, thicker or turned over. A
-  covered word does score, unless such a patch is found to touch it. There's one verdict for each
-  word, in the words' order.
-- **There are five tosses.** None is given back, each lands within three seconds' worth of steps,
-  and the recipe stays the same. The score is for the sheet as it is after the fifth, and is final.
-- **The table is 100% covered just when no point of it is bare.** Otherwise the figure is the share
-  of its square centimeters whose middles are under unbroken dough, rounded down, and at most 99.
+  covered word does score, unless such a patch is found to touch it.
+- **There are five tosses.** None is given back, each lands within three seconds of game time, and
+  the recipe stays the same. The score is for the sheet as it is after the fifth, and is final.
+- **The table is 100% covered just when all of it is under unbroken dough.** Otherwise the figure is
+  the share of its square centimeters whose middles are covered, rounded down, and at most 99.
 - **Half the words earn a star, and all of them two.** The third is earned just when the table is
   also wholly covered and no patch is torn.
-- **A two-star score lists at least one flaw, and no other score lists any.** Each hole that it
-  lists is a torn patch, and it lists some if any patch is torn. It lists one spot in just those
-  quarters that have a point outside the rim, and the spot is such a point.
-- **The part that's found for a lost word is just the points of its box that are torn, bare or
-  thick,** as its verdict says. A ring's spot is in the box, and is found to touch that part.
+- **A two-star score names what cost the third star,** and no other score lists flaws. It lists at
+  least one hole if any patch is torn, and one bare spot for each quarter of the table that sticks
+  out past the rim. Every flaw that it lists is real.
+- **The part that's blamed for a lost word is just the part of its box that's torn, bare or thick,**
+  whichever lost it. The spot that's picked for a ring is inside the box.
 - **Adding a result to the bests lowers none.** Its recipe keeps the higher points and the higher
   stars, and the other recipes' stay as they were.
 - **A game has one line for each toss that has landed,** with the toss as it was thrown, and no line
   ever changes. Whenever the dough isn't in the air, their tears add up to the torn patches.
 - **A line's outcome is true.** It's the number of patches that the toss tore, or if there were
-  none, the least thickness of any whole patch at the throw or at any step after it.
+  none, the least thickness of any whole patch from throw to landing.
 - **The same recipe and tosses always make the same game:** the same dough, tears, lines, tosses
-  left and score. A game that's begun with some tosses already made has just those. That the button
-  passes the right ones is only tested.
-- **A best game gives way exactly when it's offered more stars, or as many and more points.** What's
-  offered has the scored game's lines, points and stars. Saving it and reading it are only tested.
-- **What's kept of an unscored game makes that game again,** with the same recipe, dough, lines and
+  left and score. That goes for the tosses that Play from here makes for you, too. That its button
+  picks the right ones is only tested.
+- **A best game gives way only to more stars, or to as many and more points,** and always does to
+  those. It has the lines, points and stars of the game that was scored.
+- **What's kept for a reload makes the same game again,** with the same recipe, dough, lines and
   tosses left. A toss that was in the air has landed, and even then no toss is given back, no line
   changes and no hole heals. Of a scored game, only the recipe is kept.
-- **A kept game is read back as it was written,** and the page's first game has just the recipe and
-  tosses that were read. Text that's missing or can't be read gives fresh Apple dough. That the
-  right game reaches the tab's storage, and which texts count as damaged, are only tested.
+- **A kept game's text reads back as it was written.** Text that's missing or can't be read gives
+  fresh Apple dough. Which texts count as damaged is only tested.
 
-Those proofs don't trust the code's formulas for a patch's area or for the points that it holds.
-They're proved against Heron's formula and the weighted averages of the corners, either way up.
+Those proofs don't trust the code's formulas for a patch's area, or for which points lie in it.
+Each is proved to agree with a second, independent formula.
 
 Two rules are **checked on every call,** and panic if they're broken: fresh dough has no tears, and
 no thickness that's noted is under 0.100 mm. A saved game with a thinner line is dropped.
 
-These hold for **every handler and task on the page**, including any that's added later. They're
-proved or checked by the compiler, and rest on Stet's experimental model of a page:
+These hold for **all the page's code**, including any that's added later. They're proved or checked
+by the compiler, and rest on Stet's experimental model of a page:
 
-- Only Start over, choosing a recipe, Try again, Next recipe and Play from here make a new game,
-  once the page has loaded. Each first finds that no game is half played, or else gets a yes.
+- Once the page has loaded, only Start over, choosing a recipe, Try again, Next recipe and Play from
+  here make a new game. Each first finds that the page's game isn't half played, or else gets a yes.
+  It isn't proved that this check is still up to date, or that the yes was to the right question.
 - Once a game has begun, only the Toss button or letting go of a drag uses a toss, and only the
   flight stretches the dough. So aiming and the forecast leave it alone.
-- Only the end of a game saves a best. Apart from that, only the mute button and keeping the tab's
-  game write to the browser's storage.
+- Only the code that finishes a game saves a best. The only other code that writes to the browser's
+  storage is that for Mute and for keeping the tab's game. When each of those runs is only tested.
 
-The first two cover new code in session.stet too, even a call of `first_game()`. They don't cover
-putting back an earlier copy of a game, or one that's kept in a constant, which is only tested. The
-first doesn't say how lately the game was looked at, or which question got the yes.
+They don't rule out code that puts back an earlier copy of a game.
 
 These are **only tested**:
 
-- No control puts back an earlier copy of the game. Every page test checks that after each event,
-  and one finds and presses the page's controls, while aiming, in the air and with the score. An
-  event that no test makes would be missed, until the next toss or restart, which checks too and
-  panics.
-- A patch that's found to touch a word, or a ring's spot, really does. It's proved that none is
-  missed.
+- None of the page's controls puts back an earlier copy of the game. Every page test checks that
+  after each event, and one presses the controls while aiming, in the air and with the score. An
+  event that no test makes would be missed, until the next toss or restart notices and panics.
+- A half-played game counts toward no best.
+- A patch that's found to touch a word really does, and a ring really is on the part that lost the
+  word. It's proved that no patch that touches a word is missed.
 - Torn patches are grouped into the right holes, and each quarter has the right place and name.
 - The tags, outlines, colors and rings are drawn where the score says, and the letters keep their
   contrast. A flaw's tag is inside the picture, and up to twelve hide neither a flaw nor each other.
