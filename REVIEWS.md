@@ -64,3 +64,75 @@ README.md names each of these gaps.
   phone's width.
 
 No sound, screen reader, real phone or other browser was tried.
+
+## 2027-01-08, a second review, at 9595c82
+
+There are three more bugs, all in how the page is shown. None gives a wrong score or loses a save.
+The code hasn't changed since the review above, so its bug is still open. Everything here was done
+in the built page, in Chromium, which emulated the phones and their touches.
+
+### Bug: on a small phone held sideways, the page gets stuck on the picture
+
+Use a touch screen of 640 by 360, where the picture is 466 pixels high. It also happens at 568 by
+320, but not at 667 by 375.
+
+- **The page can't be scrolled, and trying uses a toss.** Open the game, and flick the header up
+  gently, so that the page scrolls by 145 to 245 pixels and the picture fills the screen. Now swipe
+  up or down, to reach the sliders or Start over.
+  - Right: a swipe that doesn't begin on the dough scrolls the page, or there's some other way to
+    the controls. README.md has a toss begin with a press on the dough.
+  - Seen: no swipe scrolls it, whether from the floor, the sideboard or the thin margin at either
+    side. A swipe up from the middle tossed (100, 0, 85, 180), and "Toss 1 of 5" became "Toss 2 of
+    5". No control is in view. The page does scroll while that toss is in the air.
+- **The words are marked out of sight.** With the picture filling the screen, make the fifth toss
+  by a drag.
+  - Right: the player sees the recipe show through the dough, which is how SPEC.md ends the game.
+  - Seen: as the dough lands, the page jumps about 450 pixels down to the score. None of the
+    picture is left on the screen while the words are marked.
+
+### Bug: the picture stays blank after the browser's graphics restart
+
+Finish a game, and wait for the words to be marked. Then restart Chromium's graphics process, as a
+driver reset would. This used DevTools' `Browser.crashGpuProcess`, with the canvas accelerated by
+SwiftShader.
+
+- Right: the picture comes back, since the browser gives the canvas back (`contextrestored` fired).
+- Seen: an empty brown box, still there six seconds later, with no table, dough or tags. Nothing
+  says why. Switching "Color the dough by thickness" brought the picture back.
+
+### Bug: the posted limits can't be read in a dark high-contrast theme
+
+Open the game with `forced-colors: active` and `prefers-color-scheme: dark`, as Windows' dark
+contrast themes set them.
+
+- Right: the gauge's "Tears under 0.10 mm" and "Readable under 0.30 mm" can be read. SPEC.md has
+  the tear limit posted.
+- Seen: both are white on pale pink and pale green, and nearly invisible. The help still has them.
+
+### For the owner to decide
+
+- **Pressing Enter twice on Try again uses the new game's first toss,** at (40, 45, 0, 90), since
+  the focus has moved to Toss. The presses were about a tenth of a second apart.
+- **The gauge spills out of its box in a window a little over 640 pixels wide.** With "330 g, 12 g
+  of it torn" on a touch screen, the table's size sticks out by 33 pixels at 641, and by 7 at 667.
+
+### What was tried, and found right
+
+- **The rules, as the browser runs them:** 360 near-perfect, random and extreme games, each opened
+  on its score by a reload. Every line, score and star matched a native build. The lines' tears
+  added up to the gauge's, the total weight was the recipe's, and nothing panicked.
+- **The picture,** by eye: the tags of seven two-star games, two sheets that were mostly holes, the
+  last flight of a very long sheet, and dark mode.
+- **Coming back:** Back after leaving in mid-air, and after another tab had muted and set a best.
+  With the back/forward cache off, the sliders held the last toss, and not an untossed aim.
+- **Saved bests:** seven kinds of damaged text, two of them 200 KB of brackets, cost no other
+  recipe's best and stopped no game. Clearing the storage from another tab showed at once.
+- **Two things at once:** the help open as the last toss lands, a new recipe while words are
+  marked, Start over in mid-air, and the mouse wheel during a drag.
+- **The keyboard and layout:** the Tab order, the names and roles that a screen reader is given,
+  and twenty window sizes from 320 to 2560 pixels wide, with and without touch. None scrolled
+  sideways.
+- **A long sitting:** eight games running, with reduced motion, each earned 370 points. The heap
+  stayed at about 5 MB.
+
+No sound, screen reader, real phone or other browser was tried.
