@@ -1,0 +1,93 @@
+#!/usr/bin/env node
+// Goes Back and Forward between a tab's visits to the game, which Chromium keeps in its cache.
+import assert from "node:assert/strict"
+import { runTests } from "./browser/chromium.mjs"
+import { GameTab, opening } from "./browser/game.mjs"
+
+class Visitor extends GameTab {
+  // "localhost" is another site than the game's, so the tab changes its process there.
+  async leaveAndReturn(host = "127.0.0.1") {
+    await this.run(() => window.wasLeft = true)
+    await this.navigate("Page.navigate", { url: `http://${host}:${this.browser.port}/elsewhere.html` })
+    await this.visitGame()
+  }
+
+  async goTwice(step) {
+    await this.run(() => window.wasLeft = true)
+    await this.go(step)
+    await this.go(step)
+    await this.untilDrawn()
+    assert(await this.run(() => window.wasLeft), "the page came from the cache")
+  }
+
+  backTwice() { return this.goTwice(-1) }
+  forwardTwice() { return this.goTwice(1) }
+}
+
+const afterOpening = "Apple, Toss 5 of 5, 0.408 mm, 0.276 mm, 0.194 mm, 0.134 mm"
+const tornCheese = "0.384 mm, 41 patches torn"
+
+const backHealsNoTear = host => browser => Visitor.play(browser, async tab => {
+  await tab.click("Cheese")
+  await tab.toss([100, 63, 36, 70])
+  await tab.leaveAndReturn(host)
+  await tab.toss([100, 100, 82, 70])
+  await tab.backTwice()
+  assert.equal(await tab.progress(), `Cheese, Toss 3 of 5, ${tornCheese}`)
+  assert.deepEqual(await tab.texts(".weight dd"), ["320 g, 11 g of it torn"])
+
+  await tab.toss([0, 0, 0, 90])
+  await tab.forwardTwice()
+  assert.equal(await tab.progress(), `Cheese, Toss 4 of 5, ${tornCheese}, 0.144 mm`)
+  await tab.reload()
+  assert.equal(await tab.progress(), `Cheese, Toss 4 of 5, ${tornCheese}, 0.144 mm`)
+})
+
+await runTests({
+  "Back gives back no toss, and heals no tear": backHealsNoTear("127.0.0.1"),
+  "nor does it after a visit to another site": backHealsNoTear("localhost"),
+
+  "a toss that was left in the air doesn't fly again": browser => Visitor.play(browser, async tab => {
+    await tab.click("Cheese")
+    await tab.toss([100, 63, 36, 70])
+    await tab.throw([100, 100, 82, 70])
+    await tab.leaveAndReturn()
+    await tab.toss([0, 0, 0, 90])
+    await tab.backTwice()
+    assert.deepEqual(await tab.texts("#toss"), ["Toss"])
+    assert.equal(await tab.progress(), `Cheese, Toss 4 of 5, ${tornCheese}, 0.144 mm`)
+  }),
+
+  "an earlier visit asks before it throws the tab's game away": browser => Visitor.play(browser, async tab => {
+    await tab.leaveAndReturn()
+    await tab.toss(...opening)
+    await tab.backTwice()
+    assert.equal(await tab.progress(), afterOpening)
+    await tab.click("Cherry")
+    await tab.click("Keep it")
+    await tab.forwardTwice()
+    await tab.reload()
+    assert.equal(await tab.progress(), afterOpening)
+    await tab.toss([50, 30, 5, 45])
+    assert.deepEqual(await tab.texts(".total dd, .verdict .earned"), ["", "", "", "370"])
+  }),
+
+  "a game that was scored or thrown away doesn't come back": browser => Visitor.play(browser, async tab => {
+    await tab.toss(...opening)
+    await tab.leaveAndReturn()
+    await tab.toss([50, 23, 5, 45])
+    await tab.untilMarked()
+    await tab.backTwice()
+    assert.equal(await tab.progress(), "Apple, Toss 1 of 5")
+    assert.equal((await tab.texts("#recipe-apple .earned")).length, 2)
+    await tab.click("Best game")
+    assert.deepEqual(await tab.texts(".best-score > :first-child"), ["Apple: 369 points"])
+
+    await tab.toss([40, 45, 0, 90])
+    await tab.leaveAndReturn()
+    await tab.click("Start over")
+    await tab.click("Throw it away")
+    await tab.backTwice()
+    assert.equal(await tab.progress(), "Apple, Toss 1 of 5")
+  }),
+})
