@@ -2,27 +2,8 @@
 // Goes Back and Forward between a tab's visits to the game, which Chromium keeps in its cache.
 import assert from "node:assert/strict"
 import { runTests } from "./browser/chromium.mjs"
-import { GameTab, opening } from "./browser/game.mjs"
-
-class Visitor extends GameTab {
-  // "localhost" is another site than the game's, so the tab changes its process there.
-  async leaveAndReturn(host = "127.0.0.1") {
-    await this.run(() => window.wasLeft = true)
-    await this.navigate("Page.navigate", { url: `http://${host}:${this.browser.port}/elsewhere.html` })
-    await this.visitGame()
-  }
-
-  async goTwice(step) {
-    await this.run(() => window.wasLeft = true)
-    await this.go(step)
-    await this.go(step)
-    await this.untilDrawn()
-    assert(await this.run(() => window.wasLeft), "the page came from the cache")
-  }
-
-  backTwice() { return this.goTwice(-1) }
-  forwardTwice() { return this.goTwice(1) }
-}
+import { opening } from "./browser/game.mjs"
+import { Visitor, otherSite, sameSite } from "./browser/visitor.mjs"
 
 const afterOpening = "Apple, Toss 5 of 5, 0.408 mm, 0.276 mm, 0.194 mm, 0.134 mm"
 const tornCheese = "0.384 mm, 41 patches torn"
@@ -44,8 +25,8 @@ const backHealsNoTear = host => browser => Visitor.play(browser, async tab => {
 })
 
 await runTests({
-  "Back gives back no toss, and heals no tear": backHealsNoTear("127.0.0.1"),
-  "nor does it after a visit to another site": backHealsNoTear("localhost"),
+  "Back gives back no toss, and heals no tear": backHealsNoTear(sameSite),
+  "nor does it after a visit to another site": backHealsNoTear(otherSite),
 
   "a toss that was left in the air doesn't fly again": browser => Visitor.play(browser, async tab => {
     await tab.click("Cheese")
