@@ -18,7 +18,7 @@ or press Escape, to call the toss off. The sliders and the Toss button do the sa
 It's written in Stet, whose pages are experimental. It has been tried only in Chromium.
 
     stet run --watch       # serves it, with Node 22.15 or later
-    stet test --scripts    # needs Chromium, and Python for the test of Mute
+    stet test --scripts    # needs Chromium and Node, and Python for the test of Mute
     stet prove
 
 ## What the player is shown
@@ -68,8 +68,22 @@ It's written in Stet, whose pages are experimental. It has been tried only in Ch
 - **A kept game that's damaged is dropped,** for fresh Apple dough, and costs no best. If the
   browser can't store the game, it still plays, and a reload gives fresh Apple dough.
 
+## After Back or Forward
+
+- **A tab has one game, however you come back to it.** Back and Forward give the game that a reload
+  would, with nothing asked, flown or heard.
+- **If the game hasn't been opened again since,** in any tab, the page may come back just as it was
+  left, with its score, its untossed aim or its dough in the air.
+
 ## Limits
 
+- If the browser can't store the game, only the page has it. Back brings it back for as long as the
+  browser caches that page. Once the game has been opened again, Back gives fresh Apple dough, as a
+  reload does, and nothing is asked.
+- Chromium can give the page an old copy of the tab's storage, which the page can't tell from the
+  real one. That takes a tab that went from the game to another page of the game's own site, then to
+  a different site, and then to the game again. Going Back past all of those gives the game as it
+  was before the tab left the site, and so does a reload there.
 - Play from here works through the earlier tosses, and the page waits for that. Four of the longest
   took about half a second in Chromium on a server's core, so a slow phone may need over a second.
   A reload waits in the same way, and the five longest added about 0.85 seconds to it.
@@ -84,10 +98,6 @@ It's written in Stet, whose pages are experimental. It has been tried only in Ch
 
 The sheet is a mesh of 1,176 triangular patches. Each has a fixed volume, and its thickness is that
 volume over its area. The rules work in whole microns.
-
-**One bug gets round these rules.** If a tab has opened the game twice, the Back button can bring
-back the first visit's game, which then replaces the newer one unasked. That gives back tosses and
-heals tears. The proofs don't cover Back and Forward. REVIEWS.md has the steps.
 
 These are **proved** of the game's rules, unless the code panics. What the page shows of them, and
 what it saves in the browser and fetches back, are only tested.
@@ -181,6 +191,8 @@ These are **only tested**:
 - After a reload: what the sliders hold, that a scored or thrown-away game doesn't come back, that
   each tab has its own, and that a damaged game or a full storage stops no game. A damaged one
   costs no best.
+- Back and Forward give the tab's one game, which no proof covers. test/one_game.mjs draws ways of
+  playing, leaving and coming back, and compares the page with a plain model.
 - Mute, here or in another tab, silences every sound of a game at once, and Unmute brings none back.
   Play from here and a reload are silent. test/mute.py measures what would reach the speakers, but
   nobody has listened to it.
@@ -214,7 +226,8 @@ In site/src, rules/ has the game, with no vars or views. Begin with sheet.stet, 
 game.stet. course.stet is only for the proofs, and says what any tosses lead to. drawing/ paints a
 game on the canvas, starting from scene.stet. session.stet holds the game, play.stet aims and flies
 a toss, reload.stet keeps the tab's game, and app.stet has the claims about the whole page. The
-other files are its parts. test/ has the script that listens to Mute and to a reload.
+other files are its parts. test/ has scripts for what Stet's page tests can't do, such as listening
+to Mute or using the browser's back/forward cache.
 
 The page uses Stet's look, icons, dialog and tooltips, and its tabs and data table for the notebook.
 It leaves out these parts:

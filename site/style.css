@@ -24,6 +24,8 @@ main {
   padding: 0.75rem 1.25rem;
 }
 
+main[hidden] { display: none; }
+
 main > header {
   grid-area: header;
   display: flex;

@@ -1,6 +1,7 @@
 #!/usr/bin/env node
 // Goes Back and Forward between a tab's visits to the game, which Chromium keeps in its cache.
 import assert from "node:assert/strict"
+import { setTimeout as sleep } from "node:timers/promises"
 import { runTests } from "./browser/chromium.mjs"
 import { opening } from "./browser/game.mjs"
 import { Visitor, otherSite, sameSite } from "./browser/visitor.mjs"
@@ -8,7 +9,7 @@ import { Visitor, otherSite, sameSite } from "./browser/visitor.mjs"
 const afterOpening = "Apple, Toss 5 of 5, 0.408 mm, 0.276 mm, 0.194 mm, 0.134 mm"
 const tornCheese = "0.384 mm, 41 patches torn"
 
-const backHealsNoTear = host => browser => Visitor.play(browser, async tab => {
+const backHealsNoTear = (host, prepare) => browser => Visitor.play(browser, async tab => {
   await tab.click("Cheese")
   await tab.toss([100, 63, 36, 70])
   await tab.leaveAndReturn(host)
@@ -22,11 +23,21 @@ const backHealsNoTear = host => browser => Visitor.play(browser, async tab => {
   assert.equal(await tab.progress(), `Cheese, Toss 4 of 5, ${tornCheese}, 0.144 mm`)
   await tab.reload()
   assert.equal(await tab.progress(), `Cheese, Toss 4 of 5, ${tornCheese}, 0.144 mm`)
+}, prepare)
+
+// This stands in for a browser that drops no cached page.
+const keepEveryPage = tab => tab.runBeforeEachPage(() => {
+  BroadcastChannel.prototype.postMessage = () => {}
+})
+
+const refuseToStore = tab => tab.runBeforeEachPage(() => {
+  Storage.prototype.setItem = () => { throw new DOMException("Full", "QuotaExceededError") }
 })
 
 await runTests({
   "Back gives back no toss, and heals no tear": backHealsNoTear(sameSite),
   "nor does it after a visit to another site": backHealsNoTear(otherSite),
+  "nor in a browser that keeps the earlier visit": backHealsNoTear(sameSite, keepEveryPage),
 
   "a toss that was left in the air doesn't fly again": browser => Visitor.play(browser, async tab => {
     await tab.click("Cheese")
@@ -71,4 +82,36 @@ await runTests({
     await tab.backTwice()
     assert.equal(await tab.progress(), "Apple, Toss 1 of 5")
   }),
+
+  "an earlier visit that's kept does nothing while it waits to reload": browser => Visitor.play(browser, async tab => {
+    await tab.toss(...opening)
+    await tab.throw([50, 23, 5, 45])
+    await tab.click("Start over")
+    await tab.run(() => navigation.onnavigate = event => event.navigationType === "reload" && event.preventDefault())
+    await tab.leaveAndReturn()
+    await tab.click("Cheese")
+    await tab.backTwice()
+    await tab.run(() => window.speed = 30)
+    await sleep(2000)
+    assert.deepEqual(await tab.texts("#toss"), ["In the air…"])
+    assert(await tab.run(() => [...document.querySelectorAll("main, dialog")].every(it => !it.checkVisibility())))
+    await tab.reload()
+    assert.equal(await tab.progress(), "Cheese, Toss 1 of 5")
+  }, keepEveryPage),
+
+  "with no other visit, the page comes back as it was": browser => Visitor.play(browser, async tab => {
+    await tab.toss(...opening, [50, 23, 5, 45])
+    const scored = await tab.progress()
+    await tab.leaveAndGoBack(otherSite)
+    assert.equal(await tab.progress(), scored)
+  }),
+
+  "a game that can't be stored lasts until another visit": browser => Visitor.play(browser, async tab => {
+    await tab.toss(...opening)
+    await tab.leaveAndGoBack()
+    assert.equal(await tab.progress(), afterOpening)
+    await tab.leaveAndReturn()
+    await tab.backTwice()
+    assert.equal(await tab.progress(), "Apple, Toss 1 of 5")
+  }, refuseToStore),
 })

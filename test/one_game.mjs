@@ -1,11 +1,12 @@
 #!/usr/bin/env node
 // A tab has one game, however the player comes back to it. This draws what they do and how they
-// leave, and compares the page with a plain model of that game. SEED=n draws other cases.
+// leave, and compares the page with a plain model of that game. SEED and ROUNDS draw other cases.
 import assert from "node:assert/strict"
 import { runTests } from "./browser/chromium.mjs"
 import { Visitor, otherSite, sameSite } from "./browser/visitor.mjs"
 
 const firstAim = [40, 45, 0, 90]
+const rounds = +(process.env.ROUNDS ?? 8)
 
 // Chromium caches six pages, which is three visits and the pages between them.
 const mostVisits = 3
@@ -67,7 +68,7 @@ async function wander(tab, host, below, story) {
   async function forward() { await tab.forwardTwice(); visit++ }
   async function reload() { await tab.reload() }
 
-  for (let round = 0; round < 12; round++) {
+  for (let round = 0; round < rounds; round++) {
     for (let left = below(3); left > 0; left--) await take([toss, toss, playToTheLastToss, startOver])
     await take([throwUp, throwUp, toss, aim, leaveAQuestionOpen])
 

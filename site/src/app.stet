@@ -47,7 +47,7 @@ view Page() {
   // The first game is made only as the page loads. A claim at the top level can't name a var.
   claim never uses session.first_game except [session.current]
 
-  <main class="light" on.keydown.escape={play.cancel_drag()}>
+  <main class="light" hidden={reload.is_outdated} on.keydown.escape={play.cancel_drag()}>
     <Header/>
     <div class="scene">
       <Stage/>

@@ -130,7 +130,7 @@ pub fn cancel_drag() {
 }
 
 task fly {
-  run while @is_flying
+  run while @is_flying and not reload.is_outdated
 
   var last_frame = await Window.next_frame()
   loop {

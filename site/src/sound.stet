@@ -2,9 +2,11 @@
 import browser
 import random
 import storage
+import ./reload
 
 live muting = storage.slot("muted", false)
 pub live is_muted = @muting.value
+live is_silent = @is_muted or reload.is_outdated
 
 // A browser allows sound only after a click or a key press, so this is made for the first toss.
 var audio: AudioContext? = none
@@ -16,13 +18,13 @@ pub fn toggle() { @muting.set(not @is_muted) }
 
 // This follows the setting and not the button, since another tab can change it too.
 task silence {
-  run while @is_muted
+  run while @is_silent
 
   if @mixer.take() is some(playing) { playing.disconnect() }
 }
 
 fn speaker() -> GainNode? {
-  if @is_muted { return none }
+  if @is_silent { return none }
   if @audio is none and window.supports("AudioContext") { @audio = AudioContext() }
   if @mixer is none and @audio is some(context) {
     fresh = GainNode(context)
