@@ -39,6 +39,16 @@ It's written in Stet, whose pages are experimental. It has been tried only in Ch
   edges as the dough will. A caption says so. At every toss the dashes are smoothed, so the tips of
   a ragged hole reach a little beyond them.
 
+## On a small screen
+
+- **The whole picture fits** on any screen of at least 320 by 568, held either way. On a small phone
+  held sideways, Oma is beside it.
+- **There's always room to scroll without tossing.** Only a finger that's put on the dough drags it,
+  and the picture never comes within a finger's width of filling the screen.
+- **The picture stays in view while the words are marked,** if any of it was when the fifth toss
+  landed. The focus goes to the score either way. The page scrolls there only if the picture is out
+  of sight, or a reload landed the toss.
+
 ## The notebook
 
 - **Each toss that lands gets one line,** which never changes. It has the toss's settings, and how
@@ -179,6 +189,8 @@ These are **only tested**:
   aren't proved impossible are checked at run time.
 - The page: its figures, the words that it marks, some of the canvas's pixels, that the sliders and
   the drag set the aim, and drags that are interrupted.
+- The picture fits, with room for a finger, on a grid of screens from 320 to 1920 pixels each way.
+  Swipes reach the controls, and the words are marked in view. Chromium emulates the touches.
 - The dashed lines go round all the dough that's left, are smooth, and lie on the table before the
   last toss. The last picture takes in every tear.
 - The notebook: what its lines say, which have buttons, that the sliders follow the old game and no

@@ -53,8 +53,9 @@ h2 { margin: 0; font: bold 1.4rem var(--font-heading); }
   box-shadow: 0 6px 24px rgb(70 40 10 / 0.25);
 }
 
-canvas { display: block; width: 100%; height: auto; user-select: none; }
-canvas.aiming { cursor: grab; touch-action: none; }
+/* It's never taller than the screen, even while a phone's toolbars are showing. */
+canvas { display: block; width: 100%; max-width: calc((100svh - 1.5rem) * 4 / 3); height: auto; margin-inline: auto; user-select: none; }
+canvas.aiming { cursor: grab; }
 canvas.aiming:active { cursor: grabbing; }
 
 .advice {
@@ -205,6 +206,13 @@ button.big { min-height: 2.75rem; font-size: 1.05rem; font-weight: 600; }
   .panel > .controls { display: grid; grid-template-columns: 1fr 1fr; column-gap: 1rem; }
   .toss-count, .controls button { grid-column: 1 / -1; }
   .slider { align-content: start; }
+}
+
+/* On a small phone held sideways, Oma goes beside the picture, where she's a place to scroll from. */
+@media (orientation: landscape) and (28rem < width <= 40rem) and (max-height: 36rem) {
+  .scene { flex-direction: row; align-items: start; }
+  canvas { min-width: 0; }
+  .advice { flex: 1 0 9rem; flex-direction: column; gap: 0.3rem; align-items: start; padding: 0.75rem; }
 }
 
 /* A long side would wrap beside its label, and move the slider from under the finger. */

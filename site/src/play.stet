@@ -26,7 +26,7 @@ var is_calm = false
 pub var is_new_best_game = false
 
 // A reload during the last toss opens on the score, before any click has allowed sound.
-var has_tossed_since_load = false
+pub var has_tossed_since_load = false
 
 // The words are marked on the table one at a time, as if someone were reading them out.
 pub var words_marked = 0

@@ -1,4 +1,5 @@
 // What the draped sheet scored, and why.
+import browser
 import icons { Icon }
 import ./bests
 import ./drawing/verdicts { style_of }
@@ -7,6 +8,7 @@ import ./rules/reading { Verdict }
 import ./rules/recipe { Recipe }
 import ./rules/score { Score, Stars, points_per_word }
 import ./session
+import ./stage
 import ./wording
 
 fn play_again(recipe: Recipe) {
@@ -16,6 +18,11 @@ fn play_again(recipe: Recipe) {
   Window.focus("toss")
 }
 
+// Someone who has watched the dough land goes on to see the words marked, so the page stays put.
+fn take_focus(score: HTMLElement) {
+  score.focus(prevent_scroll: play.has_tossed_since_load and stage.is_in_view())
+}
+
 pub view Results(recipe: Recipe, result: Score) {
   is_perfect = result.stars() == 3
 
@@ -23,7 +30,7 @@ pub view Results(recipe: Recipe, result: Score) {
   is_being_read = play.is_being_read
 
   // The focus doesn't go to a button, where one more press of a key would wipe the result.
-  <section class="results" aria-label="Your score" tabindex="-1" autofocus>
+  <section class="results" aria-label="Your score" tabindex="-1" on.mount={take_focus(element)}>
     <div class="verdict">
       <h2>{wording.praise(result.stars())}</h2>
       <StarRow stars={result.stars()}/>

@@ -43,6 +43,19 @@ task paint {
 
 fn spot_of(event: PointerEvent) -> Vector { vec2(event.x, event.y) * (picture_width / event.width) }
 
+// A finger that has gripped the dough drags it, and any other scrolls the page.
+fn hold_page_for_drags(canvas: HTMLCanvasElement) {
+  canvas.on_touchstart(
+    event => if play.drag is not none { event.prevent_default() },
+    passive: false,
+  )
+}
+
+pub fn is_in_view() -> Bool {
+  box = document.element("canvas#stage").get_bounding_client_rect()
+  box.bottom > 0.0 and box.top < F64(Window.size().1)
+}
+
 pub view Stage() {
   <canvas
     id="stage"
@@ -51,6 +64,7 @@ pub view Stage() {
     role="img"
     aria-label="A sheet of dough, over a cloth that's printed with the recipe for {session.current.recipe.title}"
     class.aiming={play.is_aiming}
+    on.mount={hold_page_for_drags(element)}
     on.pointerdown={if event.button == 0 { play.begin_drag(event.id, spot_of(event)) }}
     on.pointermove={play.move_drag(event.id, spot_of(event))}
     on.pointerup={play.finish_drag(event.id)}
