@@ -7,7 +7,7 @@ import { GameTab, opening } from "./browser/game.mjs"
 const leastContrast = 4.5
 
 const inTheme = (forcedColors, scheme) => async tab => {
-  await tab.send("Emulation.setDeviceMetricsOverride", { width: 1280, height: 900, deviceScaleFactor: 2, mobile: false })
+  await tab.send("Emulation.setDeviceMetricsOverride", { width: 1280, height: 1000, deviceScaleFactor: 2, mobile: false })
   await tab.send("Emulation.setEmulatedMedia", {
     features: [{ name: "forced-colors", value: forcedColors }, { name: "prefers-color-scheme", value: scheme }],
   })
@@ -28,7 +28,7 @@ async function measureContrasts(selector, screenshot) {
     const range = new Range()
     range.selectNode(text)
     const box = range.getClientRects()[0]
-    if (!box || !/\w/.test(text.data) || !text.parentElement.closest(selector)) continue
+    if (!box || !/\w/.test(text.data) || !text.parentElement.matches(selector)) continue
 
     const { data } = pen.getImageData(...[box.x, box.y, box.width, box.height].map(it => it * devicePixelRatio))
     const counts = new Map()
@@ -46,6 +46,7 @@ async function measureContrasts(selector, screenshot) {
 
 async function expectReadable(tab, selector, someTexts) {
   await tab.untilDrawn()
+  await tab.until(() => document.getAnimations().length === 0)
   const { data } = await tab.send("Page.captureScreenshot")
   const found = await tab.run(measureContrasts, selector, data)
   assert.deepEqual(someTexts.filter(text => !found.some(([seen]) => seen === text)), [])
@@ -55,7 +56,24 @@ async function expectReadable(tab, selector, someTexts) {
 const gaugeIsReadable = scheme => browser => GameTab.play(browser, async tab => {
   await tab.toss(opening[0])
   const posted = ["Tears", "under 0.10 mm", "Readable", "under 0.30 mm", "Too thick", "Fragile", ", but it scores"]
-  await expectReadable(tab, ".gauge", posted)
+  await expectReadable(tab, ".gauge *", posted)
+}, inTheme("active", scheme))
+
+// The tosses tear the dough, and lose words in each of the three ways.
+const everyWordIsReadable = scheme => browser => GameTab.play(browser, async tab => {
+  const shown = "main :not(.sr-only)"
+  await tab.toss([100, 100, 100, 90], [100, 100, 100, 90])
+  await expectReadable(tab, shown, ["Oma", "Toss", "Lift", " of it torn"])
+  for (const [open, close] of [["Start over", "Keep it"], ["How to play", "To the kitchen"]]) {
+    await tab.click(open)
+    await expectReadable(tab, "dialog *", [close])
+    await tab.click(close)
+  }
+
+  await tab.toss([0, 0, 0, 90], [0, 0, 0, 90], [0, 0, 0, 90])
+  await tab.untilMarked()
+  await tab.click("Best game")
+  await expectReadable(tab, shown, ["hole", "bare", "thick", "New best game", "Try again", "Play from here"])
 }, inTheme("active", scheme))
 
 const gaugeHasItsOwnColors = scheme => browser => GameTab.play(browser, async tab => {
@@ -65,12 +83,14 @@ const gaugeHasItsOwnColors = scheme => browser => GameTab.play(browser, async ta
   }))
 
   assert.deepEqual(styles, ["rgb(248, 221, 212) none", "rgb(231, 242, 220) none"])
-  await expectReadable(tab, ".gauge", ["Tears"])
+  await expectReadable(tab, ".gauge *", ["Tears"])
 }, inTheme("none", scheme))
 
 await runTests({
   "the gauge can be read in a dark contrast theme": gaugeIsReadable("dark"),
   "the gauge can be read in a light contrast theme": gaugeIsReadable("light"),
+  "every word of every screen can be read in a dark contrast theme": everyWordIsReadable("dark"),
+  "every word of every screen can be read in a light contrast theme": everyWordIsReadable("light"),
   "with no contrast theme, the gauge has its own colors": gaugeHasItsOwnColors("light"),
   "and so it has on a dark device": gaugeHasItsOwnColors("dark"),
 })
