@@ -177,6 +177,11 @@ button.big { min-height: 2.75rem; font-size: 1.05rem; font-weight: 600; }
 .help :is(p, ul) { margin-block: 0.6rem; }
 .help button { width: 100%; }
 
+/* A contrast theme recolors the gauge's words, but not the shapes behind them. */
+@media (forced-colors: active) {
+  .gauge :is(.tears, .readable, line) { fill: Canvas; stroke: CanvasText; }
+}
+
 /* A wide window has room for the notebook in a column of its own, and for a larger picture. */
 @media (min-width: 78rem) and (min-aspect-ratio: 7 / 4) {
   main {
