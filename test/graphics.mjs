@@ -4,7 +4,8 @@ import assert from "node:assert/strict"
 import { readFileSync } from "node:fs"
 import { setTimeout as sleep } from "node:timers/promises"
 import { runTests } from "./browser/chromium.mjs"
-import { GameTab, opening } from "./browser/game.mjs"
+import { opening } from "./browser/game.mjs"
+import { Visitor } from "./browser/visitor.mjs"
 
 // Only a canvas that the GPU draws is wiped, so this has one in software.
 const flags = [
@@ -13,16 +14,14 @@ const flags = [
   "--ignore-gpu-blocklist",
   "--enable-gpu-rasterization",
   "--disable-gpu-process-crash-limit",
+  "--window-size=500,700",
 ]
 
 const listen = tab => tab.send("Page.addScriptToEvaluateOnNewDocument", {
   source: readFileSync(new URL("sound/ear.js", import.meta.url), "utf8"),
 })
 
-async function photograph(tab) {
-  const box = await tab.run(() => document.querySelector("canvas").getBoundingClientRect().toJSON())
-  return (await tab.send("Page.captureScreenshot", { clip: { ...box, scale: 1 } })).data
-}
+const photograph = tab => tab.run(() => document.querySelector("canvas").toDataURL())
 
 // The dashes take a few frames to work out.
 async function photographWhenStill(tab) {
@@ -34,7 +33,9 @@ async function photographWhenStill(tab) {
   }
 }
 
-async function expectARestartToChangeNothing(tab) {
+const crash = tab => tab.browser.send("Browser.crashGpuProcess")
+
+async function expectARestartToChangeNothing(tab, restart = crash) {
   const picture = await photographWhenStill(tab)
   const words = await tab.texts("main")
   await tab.run(() => hears(3))
@@ -43,7 +44,7 @@ async function expectARestartToChangeNothing(tab) {
     document.querySelector("canvas").addEventListener("contextrestored", () => window.isRestored = true)
   })
 
-  await tab.browser.send("Browser.crashGpuProcess")
+  await restart(tab)
   await tab.until(() => window.isRestored)
   await sleep(1000)
   assert(await photograph(tab) === picture, "the same picture comes back")
@@ -52,16 +53,32 @@ async function expectARestartToChangeNothing(tab) {
 }
 
 await runTests({
-  "the held dough comes back": browser => GameTab.play(browser, async tab => {
+  "the held dough comes back": browser => Visitor.play(browser, async tab => {
     await tab.toss(opening[0])
     await expectARestartToChangeNothing(tab)
     assert.equal(await tab.progress(), "Apple, Toss 2 of 5, 0.408 mm")
   }, listen),
 
-  "the marked words and the tags come back": browser => GameTab.play(browser, async tab => {
+  "the marked words and the tags come back": browser => Visitor.play(browser, async tab => {
     await tab.toss(...opening, [50, 23, 5, 45])
     await tab.untilMarked()
     await expectARestartToChangeNothing(tab)
     assert.deepEqual(await tab.texts(".total dd"), ["369"])
+  }, listen),
+
+  "any picture comes back, however many restarts there are": browser => Visitor.play(browser, async tab => {
+    await tab.toss([100, 100, 100, 90], [100, 100, 100, 90])
+    await tab.run(() => document.querySelector(".gauge input").click())
+    await expectARestartToChangeNothing(tab)
+    await tab.throw([40, 45, 0, 90])
+    await expectARestartToChangeNothing(tab)
+  }, listen),
+
+  "so does one that was in the back/forward cache": browser => Visitor.play(browser, async tab => {
+    await expectARestartToChangeNothing(tab, async () => {
+      await tab.leave()
+      await crash(tab)
+      await tab.go(-1)
+    })
   }, listen),
 }, flags)
