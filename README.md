@@ -33,6 +33,7 @@ It's written in Stet, whose pages are experimental. It has been tried only in Ch
   colors show whole dough under 0.135 mm as Fragile, which still scores.
 - **The gauge's words have a contrast of at least 4.5 to 1.** In a high-contrast theme, its zones
   are outlined and not tinted.
+- **The picture comes back by itself** after the browser's graphics restart.
 - **Grip side gives the side and its degrees,** as in "far right, 45°". It reads just "center" while
   Grip off center is 0%, and keeps its setting.
 - **Mute silences every sound at once,** and Unmute doesn't bring those back.
@@ -194,6 +195,7 @@ These are **only tested**:
 - The picture fits, with room for a finger, on a grid of screens from 320 to 1920 pixels each way.
   Swipes reach the controls, and the words are marked in view. Chromium emulates the touches.
 - The contrast of the words outside the picture, in Chromium's dark and light contrast themes.
+- The same picture is back a second after Chromium recovers from a graphics restart.
 - The dashed lines go round all the dough that's left, are smooth, and lie on the table before the
   last toss. The last picture takes in every tear.
 - The notebook: what its lines say, which have buttons, that the sliders follow the old game and no

@@ -12,6 +12,7 @@ import ./session
 const most_pixels_across = 1800
 
 var pixels_across = 1000
+var times_wiped = 0
 
 live shown = Scene {
   game: session.current,
@@ -33,7 +34,7 @@ task fit_to_window {
 }
 
 task paint {
-  restart on @shown, @pixels_across
+  restart on @shown, @pixels_across, @times_wiped
 
   await next_draw()
   canvas = document.element("canvas#stage")
@@ -43,12 +44,15 @@ task paint {
 
 fn spot_of(event: PointerEvent) -> Vector { vec2(event.x, event.y) * (picture_width / event.width) }
 
-// A finger that has gripped the dough drags it, and any other scrolls the page.
-fn hold_page_for_drags(canvas: HTMLCanvasElement) {
+fn listen_to(canvas: HTMLCanvasElement) {
+  // A finger that has gripped the dough drags it, and any other scrolls the page.
   canvas.on_touchstart(
     event => if play.drag is not none { event.prevent_default() },
     passive: false,
   )
+
+  // The browser gives the canvas back blank after its graphics restart.
+  canvas.on_contextrestored(_ => @times_wiped += 1)
 }
 
 pub fn is_in_view() -> Bool {
@@ -64,7 +68,7 @@ pub view Stage() {
     role="img"
     aria-label="A sheet of dough, over a cloth that's printed with the recipe for {session.current.recipe.title}"
     class.aiming={play.is_aiming}
-    on.mount={hold_page_for_drags(element)}
+    on.mount={listen_to(element)}
     on.pointerdown={if event.button == 0 { play.begin_drag(event.id, spot_of(event)) }}
     on.pointermove={play.move_drag(event.id, spot_of(event))}
     on.pointerup={play.finish_drag(event.id)}
