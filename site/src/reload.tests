@@ -1,7 +1,7 @@
 import test_tabs { BrowserTab, css, open_blank_tab, wait }
 import ./rules/plays { perfect_tosses, tearing_tosses, toss_of }
 import ./steps {
-  aim, best_score, lines, make_tosses, open_game, outcomes, points_and_stars, set_sliders, sliders,
+  aim, best_score, lines, make_tosses, open_game, outcomes, points_and_stars, progress, set_sliders, sliders,
   toss_as_aimed,
 }
 
@@ -12,11 +12,6 @@ const first_aim = "40 45 0 90"
 fn reload_page(tab: BrowserTab) {
   tab.reload()
   tab.set_frame_rate(4)
-}
-
-// Returns the chosen recipe and the toss's number, as in "Apple, Toss 1 of 5".
-fn progress(tab: BrowserTab) -> Text {
-  tab.texts(css(`.recipes [aria-pressed="true"], .toss-count h2`)).join(", ")
 }
 
 fn weight_and_tears(tab: BrowserTab) -> List<Text> { tab.texts(css(".facts dd"))[2..4] }

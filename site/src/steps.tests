@@ -25,6 +25,11 @@ pub fn aim(tab: BrowserTab) -> Text {
   ["Lift", "Spin", "Grip off center", "Grip side"].map(label => tab.value(label)).join(" ")
 }
 
+// Returns the chosen recipe and the toss's number, as in "Apple, Toss 1 of 5".
+pub fn progress(tab: BrowserTab) -> Text {
+  tab.texts(css(`.recipes [aria-pressed="true"], .toss-count h2`)).join(", ")
+}
+
 // This leaves the sliders as they are.
 pub fn toss_as_aimed(tab: BrowserTab) {
   tab.click(css("#toss"))
