@@ -1,6 +1,8 @@
-import test_tabs { BrowserTab, css, wait }
+import test_tabs { BrowserTab, css, open_blank_tab, wait }
 import ./rules/plays { opening_then, toss_of }
-import ./steps { aim, lines, make_tosses, open_game, points_and_stars, progress }
+import ./steps {
+  aim, keep_game, lines, make_tosses, open_game, points_and_stars, progress, save_best_game,
+}
 
 with test_tabs
 
@@ -28,4 +30,68 @@ test "a key that's pressed twice on Play from here or Try again uses no toss" {
   press_twice(tab, button, key)
   wait(3s)
   expect progress(tab) == "{recipe}, Toss 1 of 5" and lines(tab) == []
+}
+
+// The last of the buttons begins the game, which then has `made` tosses.
+table Beginning   | buttons: List<Text>             | is_from_score: Bool            | made: Int {
+  try_again       | ["Try again"]                   | true                           | 0
+  next_recipe     | ["Next recipe"]                 | true                           | 0
+  play_on         | ["Play from here, toss 2"]      | true                           | 1
+  play_on_instead | ["Best game", "Play from here, toss 2", "Throw it away"] | false | 1
+  start_over      | ["Start over", "Throw it away"] | false                          | 0
+  other_recipe    | [css("#recipe-cherry")]         | true                           | 0
+}
+
+// Returns a tab in which only the last button is left to press, and has the focus.
+fn about_to_begin(way: Beginning) -> BrowserTab {
+  tosses = List.filled(5, toss_of(0, 0, 0, 90))
+  tab = open_blank_tab()
+  keep_game(tab, tosses[..if way.is_from_score { 5 } else { 1 }])
+  save_best_game(tab, :apple, tosses)
+  tab.visit("/")
+  tab.set_frame_rate(4)
+  wait(3s)
+  for i, button in way.buttons {
+    if i + 1 < way.buttons.size { tab.click(button) } else { tab.focus(button) }
+  }
+
+  tab
+}
+
+fn tosses_made(tab: BrowserTab) -> Int { tab.count(css(".ball.used")) }
+
+test "however a game begins, no key tosses for half a second, and then one does" {
+  set_time_limit(240s)
+  way = Beginning.all[each(0..Beginning.all.size)]
+  key = each("enter", "space")
+  tab = about_to_begin(way)
+  tab.press(key)
+  for pause in [0ms, 100ms, 390ms] {
+    wait(pause)
+    for again in ["enter", "space"] { tab.press(again) }
+    expect tosses_made(tab) == way.made
+  }
+
+  wait(20ms)
+
+  // These two leave the focus in the header.
+  if way is :start_over | :other_recipe { tab.focus("Toss") }
+  tab.press(key)
+  expect tosses_made(tab) == way.made + 1
+}
+
+test "nor does a first or second press that's held down for longer" {
+  set_time_limit(120s)
+  tab = about_to_begin(:try_again)
+  if each(false, true) { tab.press("enter") }
+  tab.key_down("enter")
+  for _ in 0..3 {
+    wait(400ms)
+    tab.key_repeat("enter")
+  }
+
+  tab.key_up("enter")
+  expect tosses_made(tab) == 0
+  tab.press("enter")
+  expect tosses_made(tab) == 1
 }

@@ -1,9 +1,7 @@
 // The page on a small touch screen.
-import json
 import test_tabs { BrowserTab, becomes_true, css, open_blank_tab, wait }
-import ./rules/kept_game { KeptGame }
 import ./rules/plays { perfect_tosses }
-import ./steps { make_tosses, pixel }
+import ./steps { keep_game, make_tosses, pixel }
 
 with test_tabs
 
@@ -14,8 +12,7 @@ const picture = css("canvas")
 // The game opens with this many of Apple's perfect tosses made.
 fn open_phone(width: Int, height: Int, made: Size = 0) -> Phone {
   tab = open_blank_tab()
-  kept = KeptGame { recipe: :apple, tosses: perfect_tosses(:apple)[..made], followed: [] }
-  tab.store(:session, "game", json.encode(kept))
+  keep_game(tab, perfect_tosses(:apple)[..made])
   tab.add_touch_screen()
   tab.resize(width, height)
   tab.visit("/")

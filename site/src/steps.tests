@@ -2,6 +2,7 @@
 import json
 import test_tabs { BrowserTab, TestColor, css, open_tab, wait }
 import ./rules/best_game { BestGame, FinishedGame }
+import ./rules/kept_game { KeptGame }
 import ./rules/plays { played }
 import ./rules/recipe { Recipe }
 import ./rules/toss { Toss }
@@ -48,6 +49,11 @@ pub fn save_best_game(tab: BrowserTab, recipe: Recipe, tosses: [Toss], is_heard:
   var best = BestGame()
   _ = best.offer(FinishedGame.of(played(recipe, tosses)) else panic("the game isn't over"))
   tab.store(:local, "best-game-{recipe.name}", json.encode(best), is_heard: is_heard)
+}
+
+// The page that loads next has an Apple game with these tosses made.
+pub fn keep_game(tab: BrowserTab, tosses: [Toss]) {
+  tab.store(:session, "game", json.encode(KeptGame { recipe: :apple, tosses, followed: [] }))
 }
 
 // These two read whichever game the notebook is showing.
