@@ -34,6 +34,9 @@ It's written in Stet, whose pages are experimental. It has been tried only in Ch
 - **The gauge's words have a contrast of at least 4.5 to 1.** In a high-contrast theme, its zones
   are outlined and not tinted.
 - **The picture comes back by itself** after the browser's graphics restart.
+- **For half a second after a game begins, Enter and Space don't toss,** even if they're then held.
+  Try again, Next recipe and Play from here leave the focus on Toss, so the next press does. Start
+  over and the recipes' buttons keep the focus.
 - **Grip side gives the side and its degrees,** as in "far right, 45°". It reads just "center" while
   Grip off center is 0%, and keeps its setting.
 - **Mute silences every sound at once,** and Unmute doesn't bring those back.
@@ -196,6 +199,7 @@ These are **only tested**:
   Swipes reach the controls, and the words are marked in view. Chromium emulates the touches.
 - The contrast of the words outside the picture, in Chromium's dark and light contrast themes.
 - The same picture is back a second after Chromium recovers from a graphics restart.
+- A second Enter or Space uses no toss, after each way of beginning a game.
 - The dashed lines go round all the dough that's left, are smooth, and lie on the table before the
   last toss. The last picture takes in every tear.
 - The notebook: what its lines say, which have buttons, that the sliders follow the old game and no

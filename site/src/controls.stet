@@ -33,9 +33,31 @@ pub view Controls() {
   </section>
 }
 
+const double_press_ms = 500.0
+
 view TossButton() {
+  var is_double_press = false
+
+  // Beginning a game moves the focus here, where a second press would throw a toss that wasn't
+  // aimed.
+  fn ignore_double_press(event: KeyEvent) {
+    if event.key is not "Enter" | " " { return }
+    if not event.repeat {
+      @is_double_press =
+        play.began_at is some(began) and event.time_stamp - began <= double_press_ms
+    }
+
+    if @is_double_press { event.prevent_default() }
+  }
+
   // A disabled button would lose the focus at every toss.
-  <button id="toss" class="primary big" aria-disabled={play.is_flying} on.click={play.toss_dough()}>
+  <button
+    id="toss"
+    class="primary big"
+    aria-disabled={play.is_flying}
+    on.keydown={ignore_double_press(event)}
+    on.click={play.toss_dough()}
+  >
     if play.is_flying {
       "In the air…"
     } else if session.current.is_last_toss_next() {

@@ -74,6 +74,9 @@ test "however a game begins, no key tosses for half a second, and then one does"
 
   wait(20ms)
 
+  // Each of those presses was on Start over, and began another game.
+  if way == :start_over { wait(490ms) }
+
   // These two leave the focus in the header.
   if way is :start_over | :other_recipe { tab.focus("Toss") }
   tab.press(key)

@@ -1,4 +1,5 @@
 // The toss that's being aimed, and the tasks that fly it and read out the score.
+import browser
 import widgets/dialog
 import ./best_games
 import ./bests
@@ -27,6 +28,9 @@ pub var is_new_best_game = false
 
 // A reload during the last toss opens on the score, before any click has allowed sound.
 pub var has_tossed_since_load = false
+
+// This is when the player last began a game, in milliseconds on the clock that stamps events.
+pub var began_at: F64? = none
 
 // The words are marked on the table one at a time, as if someone were reading them out.
 pub var words_marked = 0
@@ -67,6 +71,7 @@ pub fn start(recipe: Recipe, old_tosses: List<Toss> = [], made: Size = 0) {
   @drag = none
   @words_marked = 0
   @is_new_best_game = false
+  @began_at = window.performance.now()
   keep_game()
 }
 
