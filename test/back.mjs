@@ -37,6 +37,7 @@ const refuseToStore = tab => tab.runBeforeEachPage(() => {
 await runTests({
   "Back gives back no toss, and heals no tear": backHealsNoTear(sameSite),
   "nor does it after a visit to another site": backHealsNoTear(otherSite),
+  "nor if the tab came to the game from a page of its own site": backHealsNoTear(otherSite, tab => tab.leave(sameSite)),
   "nor in a browser that keeps the earlier visit": backHealsNoTear(sameSite, keepEveryPage),
 
   "a toss that was left in the air doesn't fly again": browser => Visitor.play(browser, async tab => {
