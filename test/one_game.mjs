@@ -23,7 +23,7 @@ const look = async tab => ({
   sliders: await tab.run(() => [...document.querySelectorAll(".slider input")].map(it => +it.value)),
 })
 
-async function wander(tab, host, below, story) {
+async function wander(tab, below, story) {
   // This is all that the model knows: the game, and which of the tab's visits is showing.
   let recipe = "Apple", tosses = [], visit = 0, visits = 1
 
@@ -60,12 +60,21 @@ async function wander(tab, host, below, story) {
   async function leaveAQuestionOpen() { if (isHalfPlayed()) await tab.click("Start over") }
 
   async function returnByAddress() {
-    await tab.leaveAndReturn(host)
+    await tab.leaveAndReturn(below(2) ? sameSite : otherSite)
     visits = ++visit + 1
   }
 
   async function back() { await tab.backTwice(); visit-- }
   async function forward() { await tab.forwardTwice(); visit++ }
+
+  // The browser's menu of its history skips the page in between.
+  async function jump() {
+    const to = (visit + 1 + below(visits - 1)) % visits
+    await tab.go(2 * (to - visit))
+    await tab.untilDrawn()
+    visit = to
+  }
+
   async function reload() { await tab.reload() }
 
   for (let round = 0; round < rounds; round++) {
@@ -79,6 +88,7 @@ async function wander(tab, host, below, story) {
       ...visit + 1 < mostVisits ? [returnByAddress, returnByAddress] : [],
       ...visit > 0 ? [back, back, back] : [],
       ...visit + 1 < visits ? [forward, forward, forward] : [],
+      ...visits > 1 ? [jump, jump] : [],
     ])
 
     if (tosses.length === 5 && !isLastInTheAir) tosses = []
@@ -93,18 +103,16 @@ async function wander(tab, host, below, story) {
   }
 }
 
-const oneGame = (host, seed) => async browser => {
+const oneGame = (seed, prepare) => async browser => {
   const story = []
-  await Visitor.play(browser, tab => wander(tab, host, drawing(seed), story)).catch(error => {
+  await Visitor.play(browser, tab => wander(tab, drawing(seed), story), prepare).catch(error => {
     console.error(`after: ${story.join(", ")}`)
     throw error
   })
 }
 
-// No tab goes to both sites, since Chromium can then give a page an old copy of the tab's storage.
-// README.md has that limit.
 const seed = +(process.env.SEED ?? 11)
 await runTests({
-  "a tab has one game, between visits to its own site": oneGame(sameSite, seed),
-  "a tab has one game, between visits to another site": oneGame(otherSite, seed + 1),
+  "a new tab has one game": oneGame(seed),
+  "so does one that came from a page of the game's site": oneGame(seed + 1, tab => tab.leave(sameSite)),
 })
