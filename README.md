@@ -96,17 +96,18 @@ It's written in Stet, whose pages are experimental. It has been tried only in Ch
 - If the browser can't store the game, only the page has it. Back brings it back for as long as the
   browser caches that page. Once the game has been opened again, Back gives fresh Apple dough, as a
   reload does, and nothing is asked.
-- Chromium can give the page an old copy of the tab's storage, which the page can't tell from the
-  real one. That takes a tab that went from the game to another page of the game's own site, then to
-  a different site, and then to the game again. Going Back past all of those gives the game as it
-  was before the tab left the site, and so does a reload there.
+- Chromium can give a page an old copy of its tab's storage, after a visit to another site. So a
+  page that's left puts a note of its game in the site's local storage, which the tab's next visit
+  collects. Notes are thrown out after a day. If there's no room for one, Back can give an older
+  game in a tab that has also shown another page of the game's own site.
 - Play from here works through the earlier tosses, and the page waits for that. Four of the longest
   took about half a second in Chromium on a server's core, so a slow phone may need over a second.
   A reload waits in the same way, and the five longest added about 0.85 seconds to it.
 - A saved game counts as damaged if a part is missing or out of range, or no sheet could earn its
   score. A number that's changed to another possible one isn't noticed. Play from here goes by the
   tosses alone, so the game that it begins is a true one even then. So does a reload.
-- A browser's Duplicate Tab copies the kept game, and the two tabs then play on separately.
+- A browser's Duplicate Tab copies the kept game, and the two tabs then play on separately. If
+  the tab was away from the game at the time, the two can pick up each other's game on coming back.
 - Two tabs that finish within about a tenth of a second of each other may lose one result, since a
   browser has no lock on its storage.
 
@@ -170,7 +171,8 @@ by the compiler, and rest on Stet's experimental model of a page:
 - Once a game has begun, only the Toss button or letting go of a drag uses a toss, and only the
   flight stretches the dough. So aiming and the forecast leave it alone.
 - Only the code that finishes a game saves a best. The only other code that writes to the browser's
-  storage is that for Mute and for keeping the tab's game. When each of those runs is only tested.
+  storage is that for Mute, and for keeping the tab's game and handing it to the next visit. When
+  each of those runs is only tested.
 
 They don't rule out code that puts back an earlier copy of a game.
 
@@ -246,9 +248,9 @@ These are **only tested**:
 In site/src, rules/ has the game, with no vars or views. Begin with sheet.stet, flight.stet and
 game.stet. course.stet is only for the proofs, and says what any tosses lead to. drawing/ paints a
 game on the canvas, starting from scene.stet. session.stet holds the game, play.stet aims and flies
-a toss, reload.stet keeps the tab's game, and app.stet has the claims about the whole page. The
-other files are its parts. test/ has scripts for what Stet's page tests can't do, such as listening
-to Mute or using the browser's back/forward cache.
+a toss, reload.stet and handover.stet keep the tab's game, and app.stet has the claims about the
+whole page. The other files are its parts. test/ has scripts for what Stet's page tests can't do,
+such as listening to Mute or using the browser's back/forward cache.
 
 The page uses Stet's look, icons, dialog and tooltips, and its tabs and data table for the notebook.
 It leaves out these parts:

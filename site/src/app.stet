@@ -4,6 +4,7 @@ import ./advice { advice_on }
 import ./controls { Controls }
 import ./forecast
 import ./gauge { Gauge }
+import ./handover
 import ./header { Header }
 import ./notebook { Notebook }
 import ./play
@@ -40,7 +41,17 @@ claim never uses Sheet.new except [Game.new, Game.step, forecast.follow_aim]
 // A best is saved only for a finished game, and all else that's saved is Mute and the tab's game.
 claim never uses bests.record except [play.finish_game]
 claim never uses best_games.offer except [play.finish_game]
-claim never uses Storage.set except [bests.record, best_games.offer, sound.toggle, reload.keep]
+
+claim never uses Storage.set except [
+  bests.record,
+  best_games.offer,
+  sound.toggle,
+  reload.store,
+  handover.collect,
+  handover.leave,
+]
+
+claim never uses reload.store except [reload.keep, reload.arrive]
 claim never uses reload.keep except [play.keep_game]
 
 view Page() {

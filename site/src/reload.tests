@@ -1,8 +1,8 @@
 import test_tabs { BrowserTab, css, open_blank_tab, wait }
 import ./rules/plays { perfect_tosses, tearing_tosses, toss_of }
 import ./steps {
-  aim, best_score, lines, make_tosses, open_game, outcomes, points_and_stars, progress, set_sliders, sliders,
-  toss_as_aimed,
+  aim, best_score, lines, make_tosses, open_game, outcomes, points_and_stars, progress, set_sliders,
+  sliders, toss_as_aimed,
 }
 
 with test_tabs
