@@ -93,9 +93,9 @@ It's written in Stet, whose pages are experimental. It has been tried only in Ch
 
 ## Limits
 
-- If the browser can't store the game, only the page has it. Back brings it back for as long as the
-  browser caches that page. Once the game has been opened again, Back gives fresh Apple dough, as a
-  reload does, and nothing is asked.
+- If the browser can't store the game, only the page has it, and there's no warning of that. Back
+  brings it back for as long as the browser caches that page. Once the game has been opened again,
+  Back gives fresh Apple dough, as a reload does, and nothing is asked.
 - Chromium can give a page an old copy of its tab's storage, after a visit to another site. So a
   page that's left puts a note of its game in the site's local storage, which the tab's next visit
   collects. Notes are thrown out after a day. If there's no room for one, Back can give an older
@@ -106,10 +106,14 @@ It's written in Stet, whose pages are experimental. It has been tried only in Ch
 - A saved game counts as damaged if a part is missing or out of range, or no sheet could earn its
   score. A number that's changed to another possible one isn't noticed. Play from here goes by the
   tosses alone, so the game that it begins is a true one even then. So does a reload.
+- Best points that have been altered aren't noticed even if they're impossible, and stay for good.
+  The score can then say "Your best is 9999, out of 370."
 - A browser's Duplicate Tab copies the kept game, and the two tabs then play on separately. If
   the tab was away from the game at the time, the two can pick up each other's game on coming back.
 - Two tabs that finish within about a tenth of a second of each other may lose one result, since a
   browser has no lock on its storage.
+- The gauge is a tight fit in a window from 641 to about 670 pixels wide. Once the dough has torn,
+  the table's size can stick out of it, by up to 33 pixels on a touch screen.
 
 ## The rules that it keeps
 
