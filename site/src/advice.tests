@@ -1,11 +1,9 @@
 import vectors { vec2 }
 import ./rules/flaws { BareSpot }
-import ./rules/plays { opening_then, perfect_tosses, played, tearing_tosses, toss_of }
+import ./rules/plays { disc, opening_then, perfect_tosses, played, tearing_tosses, toss_of }
 import ./rules/recipe { Recipe }
-import ./rules/rolling { Ball, roll_out }
 
 test "she points to the thickest part" {
-  disc = roll_out(Ball { grams: 300 })
   patches = disc.patches.map(patch => {
     is_lump = (patch.shape(disc.points).middle() - vec2(-130.0, -130.0)).length() < 30.0
     sheet.Patch { ..patch, volume: if is_lump { 2 * patch.volume } else { patch.volume } }

@@ -1,5 +1,5 @@
 import test_tabs { css, wait }
-import ./rules/plays { toss_of }
+import ./rules/plays { still, toss_of }
 import ./steps { make_tosses, open_game, set_sliders, shows_cloth, sliders }
 
 with test_tabs
@@ -109,7 +109,7 @@ test "Oma mentions a tear after the toss that made it, and not after the next" {
   tab = open_game()
   make_tosses(tab, List.filled(2, toss_of(100, 100, 100, 90)))
   expect tab.has_text(css(".advice"), "That tear is there for good.")
-  make_tosses(tab, [toss_of(0, 0, 0, 90)])
+  make_tosses(tab, [still])
   expect not tab.has_text(css(".advice"), "That tear is there for good.")
 }
 

@@ -1,5 +1,5 @@
 import test_tabs { css, wait }
-import ./rules/plays { opening_then, played, tearing_tosses, toss_of }
+import ./rules/plays { opening_then, still, tearing_tosses, toss_of }
 import ./steps { best_score, lines, make_tosses, open_game, outcomes, save_best_game }
 
 with test_tabs
@@ -37,7 +37,7 @@ test "the best game and the best points may be different games" {
   expect best_score(tab) == "Apple: 205 points, 1 of 3 stars"
 
   tab.click("Start over")
-  make_tosses(tab, List.filled(5, toss_of(0, 0, 0, 90)))
+  make_tosses(tab, List.filled(5, still))
   expect not tab.is_visible("New best game")
   expect best_score(tab) == "Apple: 205 points, 1 of 3 stars"
 }
@@ -61,7 +61,7 @@ test "a game is compared with one that's saved, even if this tab hasn't heard of
   set_time_limit(120s)
   tab = open_game()
   save_best_game(tab, :apple, tearing_tosses(), is_heard: false)
-  make_tosses(tab, List.filled(5, toss_of(0, 0, 0, 90)))
+  make_tosses(tab, List.filled(5, still))
   expect not tab.is_visible("New best game")
   expect best_score(tab) == "Apple: 269 points, 1 of 3 stars"
 }
@@ -71,7 +71,7 @@ test "old bests stay, and a damaged game costs neither them nor another recipe's
   tab = open_game()
   old_bests = `{"by_recipe":{"apple":{"points":370,"stars":3}}}`
   tab.store(:local, "bests", old_bests)
-  save_best_game(tab, :cheese, List.filled(5, toss_of(0, 0, 0, 90)))
+  save_best_game(tab, :cheese, List.filled(5, still))
   tab.reload()
   expect best_score(tab) == "none"
   make_tosses(tab, tearing_tosses())
@@ -89,7 +89,7 @@ test "old bests stay, and a damaged game costs neither them nor another recipe's
     tab.click(css("#recipe-apple"))
   }
 
-  make_tosses(tab, List.filled(5, toss_of(0, 0, 0, 90)))
+  make_tosses(tab, List.filled(5, still))
   expect tab.is_visible("New best game") and tab.is_visible("Your best is 370, out of 370.")
   expect tab.stored(:local, "bests") == old_bests
 }
@@ -99,7 +99,7 @@ test "each recipe's game is kept in its own place" {
   (recipe, points) = each((Recipe.cheese, 24), (Recipe.cherry, 21))
   tab = open_game()
   tab.click(css("#recipe-{recipe.name}"))
-  make_tosses(tab, List.filled(5, toss_of(0, 0, 0, 90)))
+  make_tosses(tab, List.filled(5, still))
   expect best_score(tab) == "{recipe.label}: {points} points, 0 of 3 stars"
   expect tab.stored_keys(:local).sorted() == ["best-game-{recipe.name}", "bests"]
 }

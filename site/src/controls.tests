@@ -1,5 +1,5 @@
 import test_tabs { BrowserTab, css, open_blank_tab, wait }
-import ./rules/plays { opening_then, toss_of }
+import ./rules/plays { opening_then, still, toss_of }
 import ./steps {
   aim, keep_game, lines, make_tosses, open_game, points_and_stars, progress, save_best_game,
 }
@@ -44,7 +44,7 @@ table Beginning   | buttons: List<Text>             | is_from_score: Bool       
 
 // Returns a tab in which only the last button is left to press, and has the focus.
 fn about_to_begin(way: Beginning) -> BrowserTab {
-  tosses = List.filled(5, toss_of(0, 0, 0, 90))
+  tosses = List.filled(5, still)
   tab = open_blank_tab()
   keep_game(tab, tosses[..if way.is_from_score { 5 } else { 1 }])
   save_best_game(tab, :apple, tosses)

@@ -1,5 +1,5 @@
 import test_tabs { BrowserTab, css, wait }
-import ./rules/plays { tearing_tosses, toss_of }
+import ./rules/plays { still, tearing_tosses, toss_of }
 import ./steps { color_at, make_tosses, open_game, pixel, save_best_game, set_sliders, shows_cloth }
 
 with test_tabs
@@ -44,7 +44,6 @@ test "the dashed line still goes round the sheet when a scrap has torn off it" {
 
 test "the dashed line is for the new dough, when Play from here keeps the toss's number and aim" {
   set_time_limit(120s)
-  still = toss_of(0, 0, 0, 90)
   tab = open_game()
   save_best_game(tab, :apple, [toss_of(70, 80, 40, 90)] + List.filled(4, still))
   make_tosses(tab, [still])

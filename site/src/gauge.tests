@@ -1,5 +1,5 @@
 import test_tabs { BrowserTab, css }
-import ./rules/plays { perfect_tosses, tearing_tosses, toss_of }
+import ./rules/plays { perfect_tosses, still, tearing_tosses, toss_of }
 import ./steps { color_at, make_tosses, open_game, sliders }
 
 with test_tabs
@@ -28,7 +28,7 @@ test "tears are counted, stay through the next toss, and take no dough away" {
   tab = open_game()
   make_tosses(tab, tearing_tosses()[..4])
   expect facts(tab)[2..4] == ["330 g, 12 g of it torn", "44"]
-  make_tosses(tab, [toss_of(0, 0, 0, 90)])
+  make_tosses(tab, [still])
   expect facts(tab)[2..4] == ["330 g, 12 g of it torn", "44"]
 }
 

@@ -1,5 +1,5 @@
 import test_tabs { BrowserTab, css, wait }
-import ./rules/plays { perfect_tosses, toss_of }
+import ./rules/plays { perfect_tosses, still, toss_of }
 import ./steps { make_tosses, open_game, set_sliders }
 
 with test_tabs
@@ -29,7 +29,7 @@ test "a recipe's best outlasts a reload and a worse game" {
   expect stars(tab) == [0, 3, 0]
 
   tab.click(css("#recipe-cheese"))
-  make_tosses(tab, List.filled(5, toss_of(0, 0, 0, 90)))
+  make_tosses(tab, List.filled(5, still))
   expect stars(tab) == [0, 3, 0] and tab.is_visible("Your best is 380, out of 380.")
   tab.click("Next recipe")
   expect tab.attribute(css("#recipe-cherry"), "aria-pressed") == "true"
@@ -40,7 +40,7 @@ test "a result is saved under its own recipe, and Try again keeps to that recipe
   (name, points) = each(("apple", 25), ("cheese", 24), ("cherry", 21))
   tab = open_game()
   tab.click(css("#recipe-{name}"))
-  make_tosses(tab, List.filled(5, toss_of(0, 0, 0, 90)))
+  make_tosses(tab, List.filled(5, still))
   wait(3s)
   tab.click("Try again")
   expect tab.attribute(css("#recipe-{name}"), "aria-pressed") == "true"
@@ -50,7 +50,6 @@ test "a result is saved under its own recipe, and Try again keeps to that recipe
 
 test "two tabs that finish together keep each other's bests" {
   set_time_limit(240s)
-  still = toss_of(0, 0, 0, 90)
   (apple, cheese) = (open_game(), open_game())
 
   // The apple game will beat these points, but not the star.
@@ -81,7 +80,7 @@ test "one damaged best doesn't take the others with it" {
   tab = open_game()
   cheese = `"cheese":{"points":380,"stars":3}`
   tab.store(:local, "bests", `{"by_recipe":{"apple":{"stars":9},` + cheese + `}}`)
-  make_tosses(tab, List.filled(5, toss_of(0, 0, 0, 90)))
+  make_tosses(tab, List.filled(5, still))
   expect tab.stored(:local, "bests")
     == `{"by_recipe":{` + cheese + `,"apple":{"points":25,"stars":0}}}`
 }

@@ -1,5 +1,7 @@
 import test_tabs { BrowserTab, TestColor, becomes_true, css, wait }
-import ./rules/plays { final_score, opening_then, perfect_tosses, played, tearing_tosses, toss_of }
+import ./rules/plays {
+  final_score, opening_then, perfect_tosses, played, still, tearing_tosses, toss_of,
+}
 import ./steps { color_at, make_tosses, open_game, shows_cloth }
 
 with test_tabs
@@ -78,7 +80,7 @@ test "the recipe under the score gives each lost word's cause, large enough for 
   set_time_limit(120s)
   tab = open_game()
   tab.resize(320, 700)
-  tosses = List.filled(2, toss_of(100, 100, 100, 90)) + List.filled(3, toss_of(0, 0, 0, 90))
+  tosses = List.filled(2, toss_of(100, 100, 100, 90)) + List.filled(3, still)
   make_tosses(tab, tosses)
   verdicts = final_score(played(:apple, tosses)).verdicts
   for (verdict, cause) in [
@@ -102,7 +104,7 @@ test "the recipe under the score gives each lost word's cause, large enough for 
 test "dough that was never stretched scores only what it covers, and can be tried again" {
   set_time_limit(120s)
   tab = open_game()
-  make_tosses(tab, List.filled(5, toss_of(0, 0, 0, 90)))
+  make_tosses(tab, List.filled(5, still))
 
   // A disc of radius 27 cm covers a quarter of a table that's 120 by 76.
   expect tab.texts(css(".tally dd")) == ["0", "25", "25"]
@@ -122,7 +124,7 @@ test "a short recipe is marked afresh after a long one" {
   tab = open_game()
   tab.click(css("#recipe-cherry"))
   for count in [38, 27] {
-    make_tosses(tab, List.filled(5, toss_of(0, 0, 0, 90)))
+    make_tosses(tab, List.filled(5, still))
     wait(3s)
     expect tab.is_visible("0 of {count} words read")
     tab.click("Next recipe")
@@ -132,7 +134,7 @@ test "a short recipe is marked afresh after a long one" {
 test "an impatient click on the Toss button doesn't wipe the score that takes its place" {
   set_time_limit(120s)
   tab = open_game()
-  make_tosses(tab, List.filled(4, toss_of(0, 0, 0, 90)))
+  make_tosses(tab, List.filled(4, still))
   tab.click(css("#toss"))
   tab.point_at(css("#toss"), 60.0, 20.0)
   expect becomes_true(4s, () => tab.is_visible(css(".results")))
@@ -146,7 +148,7 @@ test "for its first second, no click anywhere on the score ends the game" {
   (width, height) = each((1280, 800), (390, 844))
   tab = open_game()
   tab.resize(width, height)
-  make_tosses(tab, List.filled(4, toss_of(0, 0, 0, 90)))
+  make_tosses(tab, List.filled(4, still))
   tab.click(css("#toss"))
   score = css(".results")
   expect becomes_true(4s, () => tab.is_visible(score))

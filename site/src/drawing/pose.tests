@@ -1,5 +1,5 @@
 import ../rules/geometry { Point }
-import ../rules/plays { perfect_tosses, played, toss_of }
+import ../rules/plays { perfect_tosses, played, still, toss_of }
 import ../rules/recipe { Recipe }
 
 test "dough that has landed on the table is drawn just where it's scored" {
@@ -25,7 +25,7 @@ test "the camera keeps even a lopsided sheet in the picture while it's aimed" {
 }
 
 fn shows_every_tear(game: Game) -> Bool {
-  pose = Pose(game, toss_of(0, 0, 0, 90))
+  pose = Pose(game, still)
   game.dough.patches.filter(patch => patch.is_torn).all(patch => {
     [patch.a, patch.b, patch.c].all(corner => is_in_picture(game.dough.points[corner], pose))
   })

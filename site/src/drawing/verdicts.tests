@@ -2,7 +2,7 @@ import test_tabs { BrowserTab, TestColor, becomes_true, css, wait }
 import ../rules/geometry { heading }
 import ../rules/cover
 import ../rules/game { Game }
-import ../rules/plays { final_score, opening_then, played, toss_of }
+import ../rules/plays { final_score, opening_then, played, still, toss_of }
 import ../rules/recipe { Recipe }
 import ../rules/toss { Toss }
 import ../steps { color_at, make_tosses, open_game, set_sliders }
@@ -23,7 +23,7 @@ fn colors_at(tab: BrowserTab, spots: [Vector]) -> List<TestColor> {
   spots.map(spot => color_at(tab, spot.x, spot.y))
 }
 
-fn in_picture(game: Game, flat: Vector) -> Vector { Pose(game, toss_of(0, 0, 0, 90)).spot_of(flat) }
+fn in_picture(game: Game, flat: Vector) -> Vector { Pose(game, still).spot_of(flat) }
 
 fn index_of(game: Game, text: Str) -> Int {
   game.recipe.words().find_where(word => word.text == text) else panic("no such word")

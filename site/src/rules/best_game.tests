@@ -1,4 +1,4 @@
-import ./plays { opening_then, perfect_tosses, played, tearing_tosses, toss_of }
+import ./plays { opening_then, perfect_tosses, played, still, tearing_tosses, toss_of }
 import ./toss { Toss }
 
 fn finish(tosses: [Toss], recipe: Recipe = :apple) -> FinishedGame {
@@ -34,7 +34,7 @@ test "a game that was really played is read back" {
       perfect_tosses(recipe),
       perfect_tosses(recipe)[..4] + [toss_of(50, 55, 100, 45)],
       tearing_tosses(),
-      List.filled(5, toss_of(0, 0, 0, 90)),
+      List.filled(5, still),
       List.filled(5, toss_of(100, 100, 0, 90)),
     ),
     recipe: recipe,

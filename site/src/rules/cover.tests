@@ -1,4 +1,4 @@
-import ./rolling { Ball, roll_out }
+import ./plays { disc }
 
 // Returns two triangles that fill the box.
 fn tiles(box: Box) -> List<Triangle> {
@@ -26,7 +26,6 @@ test "one bare micron is found in a square meter" {
 // No claim says that the search is quick. If it followed each seam micron by micron, this would
 // run out of time.
 test "a whole sheet has no gap, however many seams there are" {
-  dough = roll_out(Ball { grams: 300 })
   middle = Box { left: -190_000, top: -190_000, right: 190_000, bottom: 190_000 }
-  expect find_gap(middle, dough.patches.map(patch => patch.shape(dough.points))) is none
+  expect find_gap(middle, disc.patches.map(patch => patch.shape(disc.points))) is none
 }

@@ -1,7 +1,5 @@
-import ./rolling { Ball, roll_out }
+import ./plays { disc }
 import ./toss { Grip, centered }
-
-const disc = roll_out(Ball { grams: 300 })
 
 fn tossed(start: Sheet, toss: Toss, seconds: F64 = 99.0) -> Sheet {
   var dough = copy start, flight = Flight(start, toss)

@@ -1,5 +1,5 @@
 import ./game { Game }
-import ./plays { opening_then, played, tearing_tosses, toss_of }
+import ./plays { opening_then, played, still, tearing_tosses, toss_of }
 import ./recipe { Recipe }
 
 fn outcomes(tosses: [Toss]) -> List<Outcome> {
@@ -17,7 +17,7 @@ test "a toss that tears is noted with its own tears, and not the sheet's" {
 }
 
 test "a sheet that's all holes has no thickness to note" {
-  expect Line(toss_of(0, 0, 0, 90), 0, none).outcome == :nothing_whole
+  expect Line(still, 0, none).outcome == :nothing_whole
 }
 
 // This watches every patch at every moment of a toss, and only then works out its line.
@@ -39,7 +39,7 @@ fn watched_line(edit game: Game, toss: Toss) -> Line {
 
 test "the lines are what a watcher of every patch would write" {
   set_time_limit(120s)
-  (still, wild) = (toss_of(0, 0, 0, 90), toss_of(100, 100, 100, 90))
+  wild = toss_of(100, 100, 100, 90)
   tosses = each(
     [still, wild, still, wild, still],
     [wild, wild, wild, toss_of(0, 5, 50, 200), wild],

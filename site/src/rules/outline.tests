@@ -1,10 +1,8 @@
 import ./geometry { Vector }
-import ./plays { Bite, bitten }
-import ./rolling { Ball, roll_out }
+import ./plays { Bite, bitten, disc }
 
 fn loop_sizes(is_kept: fn(Patch) -> Bool) -> List<Int> {
-  dough = roll_out(Ball { grams: 300 })
-  trace_loops(dough.patches.filter(is_kept), dough.points.size).map(path => Int(path.size)).sorted()
+  trace_loops(disc.patches.filter(is_kept), disc.points.size).map(path => Int(path.size)).sorted()
 }
 
 test "a whole sheet has one outline, of 14 times 6 points" { expect loop_sizes(_ => true) == [84] }

@@ -1,4 +1,4 @@
-// Whole games and torn sheets, for the tests of the rules and of the page.
+// Tosses, whole games and sheets, for the tests of the rules and of the page.
 import vectors { vec2 }
 import ./game { Game }
 import ./recipe { Recipe }
@@ -10,6 +10,9 @@ import ./toss { Bearing, Grip, Percent, Toss }
 pub fn toss_of(lift: Percent, spin: Percent, reach: Percent, bearing: Bearing) -> Toss {
   Toss { lift, spin, grip: Grip { reach, bearing } }
 }
+
+// With no lift and no spin, this uses up a toss and leaves the dough as it was.
+pub const still = toss_of(0, 0, 0, 90)
 
 pub fn played(recipe: Recipe, tosses: [Toss]) -> Game {
   var game = Game(recipe)
@@ -51,10 +54,11 @@ pub fn tearing_tosses() -> List<Toss> {
   List.filled(4, toss_of(40, 85, 0, 90)) + [toss_of(40, 25, 0, 90)]
 }
 
+// Fresh dough that has no lumps.
+pub const disc = roll_out(Ball { grams: 300 })
+
 // A round tear. Its middle is in steps of 2 mm, which reach across a fresh sheet.
 pub data Bite { x: i8, y: i8, radius_mm: u8 }
-
-const disc = roll_out(Ball { grams: 300 })
 
 pub fn bitten(bites: [Bite]) -> Sheet {
   patches = disc.patches.map(patch => {

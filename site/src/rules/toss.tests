@@ -1,6 +1,4 @@
-import ./rolling { Ball, roll_out }
-
-const disc = roll_out(Ball { grams: 300 })
+import ./plays { disc }
 
 test "a grip goes clockwise from the far side, and up to 85% of the 270 mm to the rim" {
   expect (Grip { reach: 100, bearing: 0 }.place_on(disc) - vec2(0.0, -229.5)).length() < 0.01
