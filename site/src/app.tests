@@ -1,6 +1,6 @@
 import test_tabs { css, wait }
 import ./rules/plays { still, toss_of }
-import ./steps { make_tosses, open_game, set_sliders, shows_cloth, sliders }
+import ./steps { make_tosses, open_game, set_sliders, shows_cloth, sliders, tosses_made }
 
 with test_tabs
 
@@ -52,7 +52,7 @@ test "a double click makes one toss" {
   tab.double_click("Toss")
   expect tab.is_visible("In the air…") and tab.is_visible("Toss 1 of 5")
   wait(8s)
-  expect tab.is_visible("Toss 2 of 5") and tab.count(css(".ball.used")) == 1
+  expect tab.is_visible("Toss 2 of 5") and tosses_made(tab) == 1
 }
 
 test "dough waits in the air while the tab is hidden" {

@@ -1,4 +1,4 @@
-import test_tabs { css, wait }
+import test_tabs { css }
 import ./rules/plays { opening_then, still, tearing_tosses, toss_of }
 import ./steps { best_score, lines, make_tosses, open_game, outcomes, save_best_game }
 

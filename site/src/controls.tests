@@ -1,7 +1,8 @@
-import test_tabs { BrowserTab, css, open_blank_tab, wait }
+import test_tabs { BrowserTab, css, wait }
 import ./rules/plays { opening_then, still, toss_of }
 import ./steps {
-  aim, keep_game, lines, make_tosses, open_game, points_and_stars, progress, save_best_game,
+  aim, blank_tab, keep_game, lines, make_tosses, open_game, points_and_stars, progress,
+  save_best_game, tosses_made,
 }
 
 with test_tabs
@@ -45,11 +46,10 @@ table Beginning   | buttons: List<Text>             | is_from_score: Bool       
 // Returns a tab in which only the last button is left to press, and has the focus.
 fn about_to_begin(way: Beginning) -> BrowserTab {
   tosses = List.filled(5, still)
-  tab = open_blank_tab()
+  tab = blank_tab()
   keep_game(tab, tosses[..if way.is_from_score { 5 } else { 1 }])
   save_best_game(tab, :apple, tosses)
   tab.visit("/")
-  tab.set_frame_rate(4)
   wait(3s)
   for i, button in way.buttons {
     if i + 1 < way.buttons.size { tab.click(button) } else { tab.focus(button) }
@@ -57,8 +57,6 @@ fn about_to_begin(way: Beginning) -> BrowserTab {
 
   tab
 }
-
-fn tosses_made(tab: BrowserTab) -> Int { tab.count(css(".ball.used")) }
 
 test "however a game begins, no key tosses for half a second, and then one does" {
   set_time_limit(240s)

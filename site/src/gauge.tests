@@ -1,10 +1,12 @@
 import test_tabs { BrowserTab, css }
 import ./rules/plays { perfect_tosses, still, tearing_tosses, toss_of }
-import ./steps { color_at, make_tosses, open_game, sliders }
+import ./steps { color_at, figure, make_tosses, open_game, sliders, weight_and_tears }
 
 with test_tabs
 
-fn facts(tab: BrowserTab) -> List<Text> { tab.texts(css(".facts dd")) }
+const labels: List<Text> = ["Thickness", "Sheet", "Dough", "Torn patches", "Table"]
+
+fn figures(tab: BrowserTab) -> List<Text> { labels.map(label => figure(tab, label)) }
 
 // Returns whether each bar is in the readable zone.
 fn readable_bars(tab: BrowserTab) -> List<Bool> {
@@ -16,10 +18,11 @@ test "the gauge posts the limits, and follows the dough from thick to thin" {
   set_time_limit(120s)
   tab = open_game()
   expect tab.texts(css(".limit text")) == ["Tears", "under 0.10 mm", "Readable", "under 0.30 mm"]
-  expect facts(tab) == ["0.95–1.44 mm", "54 × 54 cm", "330 g", "0", "120 × 76 cm"]
+  expect tab.texts(css(".facts dt")) == labels
+  expect figures(tab) == ["0.95–1.44 mm", "54 × 54 cm", "330 g", "0", "120 × 76 cm"]
   expect readable_bars(tab) == List.filled(5, false)
   make_tosses(tab, perfect_tosses(:apple))
-  expect facts(tab) == ["0.13–0.22 mm", "149 × 128 cm", "330 g", "0", "120 × 76 cm"]
+  expect figures(tab) == ["0.13–0.22 mm", "149 × 128 cm", "330 g", "0", "120 × 76 cm"]
   expect readable_bars(tab) == List.filled(6, true)
 }
 
@@ -27,9 +30,9 @@ test "tears are counted, stay through the next toss, and take no dough away" {
   set_time_limit(120s)
   tab = open_game()
   make_tosses(tab, tearing_tosses()[..4])
-  expect facts(tab)[2..4] == ["330 g, 12 g of it torn", "44"]
+  expect weight_and_tears(tab) == ["330 g, 12 g of it torn", "44"]
   make_tosses(tab, [still])
-  expect facts(tab)[2..4] == ["330 g, 12 g of it torn", "44"]
+  expect weight_and_tears(tab) == ["330 g, 12 g of it torn", "44"]
 }
 
 test "the torn weight fits in the gauge, on two lines at most, and goes with a new game" {
@@ -37,17 +40,17 @@ test "the torn weight fits in the gauge, on two lines at most, and goes with a n
   tab = open_game()
   tab.click(css("#recipe-cheese"))
   make_tosses(tab, [toss_of(100, 63, 36, 70), toss_of(100, 100, 82, 70)])
-  expect facts(tab)[2] == "320 g, 11 g of it torn"
+  expect figure(tab, "Dough") == "320 g, 11 g of it torn"
   for width in [320, 390, 1280, 1440] {
     tab.resize(width, 720)
     expect not tab.overflows_horizontally(css("html, .gauge, .weight dd"))
-    heights = tab.bounding_boxes(css(".facts dd")).map(box => box.height)
-    expect heights[2] < 2.5 * heights[0]
+    line_height = tab.bounding_box(css(".facts dd", text: figure(tab, "Thickness"))).height
+    expect tab.bounding_box(css(".weight dd")).height < 2.5 * line_height
   }
 
   tab.click("Start over")
   tab.click("Throw it away")
-  expect facts(tab)[2] == "320 g" and sliders(tab)[3] == "center"
+  expect figure(tab, "Dough") == "320 g" and sliders(tab)[3] == "center"
 }
 
 test "the map shows thick dough brown, and readable dough green" {

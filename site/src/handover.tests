@@ -1,5 +1,5 @@
-import test_tabs { BrowserTab, open_blank_tab, wait }
-import ./steps { open_game, progress, toss_as_aimed }
+import test_tabs { BrowserTab, wait }
+import ./steps { blank_tab, open_game, progress, toss_as_aimed }
 
 with test_tabs
 
@@ -9,10 +9,9 @@ fn session_copy(tab: BrowserTab) -> List<(Text, Text?)> {
 
 // A test's tab can't go to another page. So it leaves by closing, and this brings it back.
 fn open_with_session(entries: [(Text, Text?)]) -> BrowserTab {
-  tab = open_blank_tab()
+  tab = blank_tab()
   for (key, text) in entries { tab.store(:session, key, text) }
   tab.visit("/")
-  tab.set_frame_rate(4)
   tab
 }
 

@@ -1,6 +1,6 @@
 import test_tabs { BrowserTab, css, wait }
 import ./rules/plays { perfect_tosses, still, toss_of }
-import ./steps { make_tosses, open_game, set_sliders }
+import ./steps { figure, make_tosses, open_game, set_sliders }
 
 with test_tabs
 
@@ -105,7 +105,7 @@ test "reading the help leaves a half-played game as it was" {
   make_tosses(tab, List.filled(4, toss_of(40, 85, 0, 90)))
   tab.click("How to play")
   tab.click("To the kitchen")
-  expect tab.is_visible("Toss 5 of 5") and tab.texts(css(".facts dd"))[3] == "44"
+  expect tab.is_visible("Toss 5 of 5") and figure(tab, "Torn patches") == "44"
 }
 
 test "the help button is on a narrow phone's screen" {

@@ -2,8 +2,8 @@ import test_tabs { BoundingBox, BrowserTab, becomes_true, css, wait }
 import ./rules/plays { opening_then, tearing_tosses, toss_of }
 import ./rules/toss { Toss }
 import ./steps {
-  aim, lines, make_tosses, open_game, outcomes, points_and_stars, save_best_game, set_sliders,
-  toss_as_aimed,
+  aim, figure, lines, make_tosses, open_game, outcomes, points_and_stars, save_best_game,
+  set_sliders, toss_as_aimed, weight_and_tears,
 }
 
 with test_tabs
@@ -37,7 +37,7 @@ test "the lines say which tosses tore the dough, and add up to the gauge's count
     "4 40% 85% 0% center 44 patches torn",
     "5 40% 25% 0% center 1 patch torn",
   ]
-  expect tab.texts(css(".facts dd"))[3] == "45"
+  expect figure(tab, "Torn patches") == "45"
 }
 
 fn is_in_view(box: BoundingBox) -> Bool { box.y >= 0.0 and box.y + box.height <= 800.0 }
@@ -125,7 +125,7 @@ test "playing on from a torn sheet shows what making its tosses by hand did" {
 
   tab.click("Play from here, toss 5")
   expect tab.is_visible("Toss 5 of 5")
-  expect tab.texts(css(".facts dd"))[2..4] == ["330 g, 12 g of it torn", "44"]
+  expect weight_and_tears(tab) == ["330 g, 12 g of it torn", "44"]
   expect tab.texts(css(".advice, .panel > section")) == by_hand
 
   // The same game again is only a tie.
@@ -140,7 +140,7 @@ test "the toss that tore can be changed, and the sliders move on to the old game
   wait(3s)
   tab.click("Play from here, toss 4")
   expect tab.is_visible("Toss 4 of 5") and lines(tab).size == 3
-  expect tab.texts(css(".facts dd"))[3] == "0"
+  expect figure(tab, "Torn patches") == "0"
 
   tab.type("Spin", "50")
   tab.click("Toss")

@@ -1,7 +1,7 @@
 // The page on a small touch screen.
-import test_tabs { BrowserTab, becomes_true, css, open_blank_tab, wait }
+import test_tabs { BrowserTab, becomes_true, css, wait }
 import ./rules/plays { perfect_tosses }
-import ./steps { keep_game, make_tosses, pixel }
+import ./steps { blank_tab, keep_game, make_tosses, pixel }
 
 with test_tabs
 
@@ -11,12 +11,11 @@ const picture = css("canvas")
 
 // The game opens with this many of Apple's perfect tosses made.
 fn open_phone(width: Int, height: Int, made: Size = 0) -> Phone {
-  tab = open_blank_tab()
+  tab = blank_tab()
   keep_game(tab, perfect_tosses(:apple)[..made])
   tab.add_touch_screen()
   tab.resize(width, height)
   tab.visit("/")
-  tab.set_frame_rate(4)
   Phone { tab, width: F64(width), height: F64(height) }
 }
 

@@ -1,27 +1,20 @@
-import test_tabs { BrowserTab, css, open_blank_tab, wait }
+import test_tabs { css, wait }
 import ./rules/plays { perfect_tosses, tearing_tosses, toss_of }
 import ./steps {
-  aim, best_score, lines, make_tosses, open_game, outcomes, points_and_stars, progress, set_sliders,
-  sliders, toss_as_aimed,
+  aim, best_score, blank_tab, lines, make_tosses, open_game, outcomes, points_and_stars, progress,
+  set_sliders, sliders, toss_as_aimed, weight_and_tears,
 }
 
 with test_tabs
 
 const first_aim = "40 45 0 90"
 
-fn reload_page(tab: BrowserTab) {
-  tab.reload()
-  tab.set_frame_rate(4)
-}
-
-fn weight_and_tears(tab: BrowserTab) -> List<Text> { tab.texts(css(".facts dd"))[2..4] }
-
 test "a half-played game carries on after a reload, and its result counts" {
   set_time_limit(120s)
   tab = open_game()
   make_tosses(tab, perfect_tosses(:apple)[..2])
   before = tab.texts(css(".advice, .panel > section"))
-  reload_page(tab)
+  tab.reload()
   expect progress(tab) == "Apple, Toss 3 of 5" and outcomes(tab) == ["0.408 mm", "0.276 mm"]
   expect aim(tab) == "100 55 85 290" and sliders(tab)[3] == "left, 290°"
   expect tab.texts(css(".advice, .panel > section")) == before and tab.count(css("dialog")) == 0
@@ -37,19 +30,19 @@ test "tears outlast two reloads, but an untossed aim and a game that's thrown aw
   tab.click(css("#recipe-cheese"))
   make_tosses(tab, [toss_of(100, 63, 36, 70), toss_of(100, 100, 82, 70)])
   tab.type("Spin", "10")
-  reload_page(tab)
-  reload_page(tab)
+  tab.reload()
+  tab.reload()
   expect progress(tab) == "Cheese, Toss 3 of 5" and outcomes(tab) == ["0.384 mm", "41 patches torn"]
   expect weight_and_tears(tab) == ["320 g, 11 g of it torn", "41"] and sliders(tab)[1] == "100%"
 
   tab.click("Start over")
   tab.click("Keep it")
-  reload_page(tab)
+  tab.reload()
   expect progress(tab) == "Cheese, Toss 3 of 5"
 
   tab.click("Start over")
   tab.click("Throw it away")
-  reload_page(tab)
+  tab.reload()
   expect progress(tab) == "Cheese, Toss 1 of 5" and lines(tab) == []
   expect weight_and_tears(tab) == ["320 g", "0"] and sliders(tab) == ["40%", "45%", "0%", "center"]
 }
@@ -59,7 +52,7 @@ test "a recipe that has only been chosen stays chosen" {
   tab = open_game()
   tab.click(css("#recipe-cherry"))
   tab.type("Lift", "10")
-  reload_page(tab)
+  tab.reload()
   expect progress(tab) == "Cherry, Toss 1 of 5" and aim(tab) == first_aim
 }
 
@@ -69,7 +62,7 @@ test "a game is no best until it's scored, then gives way to fresh dough, and da
   tab = open_game()
   tab.click(css("#recipe-cherry"))
   make_tosses(tab, List.filled(4, toss))
-  reload_page(tab)
+  tab.reload()
   noted: List<Text> = ["0.472 mm", "0.306 mm", "0.201 mm", "0.137 mm", "10 patches torn"]
   expect progress(tab) == "Cherry, Toss 5 of 5" and outcomes(tab) == noted[..4]
   expect tab.count(css(".recipes .earned")) == 0 and best_score(tab) == "none"
@@ -79,7 +72,7 @@ test "a game is no best until it's scored, then gives way to fresh dough, and da
   expect outcomes(tab) == noted
   expect points_and_stars(tab) == ("325", 1) and tab.is_visible("New best game")
   wait(3s)
-  reload_page(tab)
+  tab.reload()
   expect progress(tab) == "Cherry, Toss 1 of 5" and lines(tab) == [] and aim(tab) == first_aim
   expect best_score(tab) == "Cherry: 325 points, 1 of 3 stars" and outcomes(tab) == noted
 
@@ -88,7 +81,7 @@ test "a game is no best until it's scored, then gives way to fresh dough, and da
   bests = tab.stored(:local, "bests")
   for damaged in [kept.replace(`"lift":40`, `"lift":101`), kept.replace("cherry", "plum"), "\{"] {
     tab.store(:session, key, damaged)
-    reload_page(tab)
+    tab.reload()
     expect progress(tab) == "Apple, Toss 1 of 5" and lines(tab) == [] and aim(tab) == first_aim
     tab.click(css("#recipe-cherry"))
     expect tab.count(css("#recipe-cherry .earned")) == 1 and tab.stored(:local, "bests") == bests
@@ -103,20 +96,20 @@ test "the sliders go on following an old game" {
   expect points_and_stars(tab) == ("269", 1)
   wait(3s)
   tab.click("Play from here, toss 4")
-  reload_page(tab)
+  tab.reload()
   expect progress(tab) == "Apple, Toss 4 of 5" and aim(tab) == "40 85 0 90"
   expect outcomes(tab) == ["0.427 mm", "0.246 mm", "0.146 mm"]
 
   tab.type("Spin", "50")
   toss_as_aimed(tab)
   expect outcomes(tab)[3] == "0.120 mm" and aim(tab) == "40 25 0 90"
-  reload_page(tab)
+  tab.reload()
   expect outcomes(tab)[3] == "0.120 mm" and aim(tab) == "40 25 0 90"
   toss_as_aimed(tab)
   expect outcomes(tab)[4] == "0.111 mm" and points_and_stars(tab) == ("369", 2)
 
   // A scored game follows nothing any more.
-  reload_page(tab)
+  tab.reload()
   expect progress(tab) == "Apple, Toss 1 of 5" and aim(tab) == first_aim
 }
 
@@ -128,17 +121,16 @@ test "each tab has its own game" {
   second = open_game()
   expect progress(second) == "Apple, Toss 1 of 5"
   make_tosses(second, [toss_of(40, 45, 0, 90)])
-  for tab in [first, second] { reload_page(tab) }
+  for tab in [first, second] { tab.reload() }
   expect progress(first) == "Cheese, Toss 2 of 5" and outcomes(first) == ["0.384 mm"]
   expect progress(second) == "Apple, Toss 2 of 5" and outcomes(second) == ["0.621 mm"]
 }
 
 test "the game still plays if the storage is full from the start" {
   set_time_limit(120s)
-  tab = open_blank_tab()
+  tab = blank_tab()
   tab.set_storage_full(true)
   tab.visit("/")
-  tab.set_frame_rate(4)
   make_tosses(tab, perfect_tosses(:apple))
   expect points_and_stars(tab) == ("370", 3) and tab.stored_keys(:session) == []
 }
@@ -156,7 +148,7 @@ test "if the storage fills up, a reload brings back no older state of the game" 
     tab.click("Throw it away")
   }
 
-  reload_page(tab)
+  tab.reload()
   expect progress(tab) == "Apple, Toss 1 of 5" and lines(tab) == []
 }
 
@@ -170,7 +162,7 @@ test "a reload in mid-air lands the toss, so it takes back neither that nor its 
   wait(each(0s, 2s))
   tab.type("Spin", "10")
   expect tab.is_visible("In the air…")
-  reload_page(tab)
+  tab.reload()
   expect progress(tab) == "Cheese, Toss 3 of 5" and outcomes(tab) == ["0.384 mm", "41 patches torn"]
   expect aim(tab) == "100 100 82 70" and not tab.is_visible("In the air…")
 }
@@ -183,12 +175,12 @@ test "a reload during the last toss opens on the score, which counts" {
   tab.click(css("#toss"))
   wait(1s)
   expect tab.is_visible("In the air…") and tab.stored_keys(:local) == []
-  reload_page(tab)
+  tab.reload()
   expect outcomes(tab)[4] == "0.126 mm" and points_and_stars(tab) == ("370", 3)
   expect tab.is_visible("New best game") and tab.is_disabled("Try again")
 
   // The words are still being marked, but the game has been scored.
-  reload_page(tab)
+  tab.reload()
   expect progress(tab) == "Apple, Toss 1 of 5" and tab.count(css("#recipe-apple .earned")) == 3
   expect best_score(tab) == "Apple: 370 points, 3 of 3 stars"
 }

@@ -1,6 +1,6 @@
 import test_tabs { BoundingBox, BrowserTab, css, wait }
 import ./rules/plays { played, tearing_tosses }
-import ./steps { make_tosses, open_game, set_sliders }
+import ./steps { figure, frame_rate, make_tosses, open_game, set_sliders }
 
 with test_tabs
 
@@ -62,8 +62,8 @@ test "no other control wipes a game or turns it back, at any stage" {
   for i in 0..tab.count(others) { try_control(tab, tab.bounding_boxes(others)[i]) }
   expect tab.is_visible("In the air…") == (stage == :flying)
 
-  tab.set_frame_rate(4)
+  tab.set_frame_rate(frame_rate)
   wait(4s)
   expect tab.is_visible(if stage == :aiming { "Toss 5 of 5" } else { "You lost 9 words to holes." })
-  expect tab.texts(css(".facts dd"))[3] == "{played(:apple, tosses).dough.torn_count()}"
+  expect figure(tab, "Torn patches") == "{played(:apple, tosses).dough.torn_count()}"
 }

@@ -1,5 +1,5 @@
 import test_tabs { BrowserTab, css, wait }
-import ./steps { color_at, lines, open_game, pixel, sliders }
+import ./steps { color_at, lines, open_game, pixel, sliders, tosses_made }
 
 with test_tabs
 
@@ -15,8 +15,6 @@ fn wind_up(tab: BrowserTab) {
   point_at(tab, 370.0, 100.0)
   expect sliders(tab)[..2] == ["100%", "50%"]
 }
-
-fn tosses_made(tab: BrowserTab) -> Int { tab.count(css(".ball.used")) }
 
 test "a click moves the grip and its marker, and doesn't toss" {
   set_time_limit(120s)

@@ -1,15 +1,26 @@
 // What a player does and sees, for the page tests.
 import json
-import test_tabs { BrowserTab, TestColor, css, open_tab, wait }
+import test_tabs { BrowserTab, TestColor, css, open_blank_tab, wait }
 import ./rules/best_game { BestGame, FinishedGame }
 import ./rules/kept_game { KeptGame }
 import ./rules/plays { played }
 import ./rules/recipe { Recipe }
 import ./rules/toss { Toss }
 
+// A wait runs every frame, and each frame of a flight paints the whole picture, so fewer are far
+// quicker. A flight moves on by at most 250 ms in a frame, so under four it would fall behind.
+pub const frame_rate = 4
+
+// This is for a test that sets the tab up before it visits the game.
+pub fn blank_tab() -> BrowserTab {
+  tab = open_blank_tab()
+  tab.set_frame_rate(frame_rate)
+  tab
+}
+
 pub fn open_game() -> BrowserTab {
-  tab = open_tab("/")
-  tab.set_frame_rate(4)
+  tab = blank_tab()
+  tab.visit("/")
   tab
 }
 
@@ -29,6 +40,18 @@ pub fn aim(tab: BrowserTab) -> Text {
 // Returns the chosen recipe and the toss's number, as in "Apple, Toss 1 of 5".
 pub fn progress(tab: BrowserTab) -> Text {
   tab.texts(css(`.recipes [aria-pressed="true"], .toss-count h2`)).join(", ")
+}
+
+pub fn tosses_made(tab: BrowserTab) -> Int { tab.count(css(".ball.used")) }
+
+// Returns the gauge's figure that has this label.
+pub fn figure(tab: BrowserTab, label: Str) -> Text {
+  place = tab.texts(css(".facts dt")).find(label) else panic("the gauge has no such figure")
+  tab.texts(css(".facts dd"))[place]
+}
+
+pub fn weight_and_tears(tab: BrowserTab) -> List<Text> {
+  [figure(tab, "Dough"), figure(tab, "Torn patches")]
 }
 
 // This leaves the sliders as they are.
