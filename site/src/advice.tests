@@ -1,7 +1,9 @@
+import test_tabs { css }
 import vectors { vec2 }
 import ./rules/flaws { BareSpot }
-import ./rules/plays { disc, opening_then, perfect_tosses, played, tearing_tosses, toss_of }
+import ./rules/plays { disc, opening_then, perfect_tosses, played, still, tearing_tosses, toss_of }
 import ./rules/recipe { Recipe }
+import ./steps { make_tosses, open_game }
 
 test "she points to the thickest part" {
   patches = disc.patches.map(patch => {
@@ -47,4 +49,13 @@ test "she gives both kinds when there are both" {
   }
 
   expect blame(found) == "to 3 holes, and to bare cloth at the far left"
+}
+
+test "Oma mentions a tear after the toss that made it, and not after the next" with test_tabs {
+  set_time_limit(120s)
+  tab = open_game()
+  make_tosses(tab, List.filled(2, toss_of(100, 100, 100, 90)))
+  expect tab.has_text(css(".advice"), "That tear is there for good.")
+  make_tosses(tab, [still])
+  expect not tab.has_text(css(".advice"), "That tear is there for good.")
 }

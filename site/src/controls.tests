@@ -2,10 +2,51 @@ import test_tabs { BrowserTab, css, wait }
 import ./rules/plays { opening_then, still, toss_of }
 import ./steps {
   aim, blank_tab, keep_game, lines, make_tosses, open_game, points_and_stars, progress,
-  save_best_game, tosses_made,
+  save_best_game, set_sliders, sliders, tosses_made,
 }
 
 with test_tabs
+
+test "the sliders say what they're set to" {
+  set_time_limit(120s)
+  tab = open_game()
+  set_sliders(tab, toss_of(10, 20, 30, 225))
+  expect sliders(tab) == ["10%", "20%", "30%", "near left, 225°"]
+}
+
+test "a centered grip has no side, and the slider keeps its setting" {
+  set_time_limit(120s)
+  (bearing, side) = each((45, "far right"), (90, "right"), (225, "near left"))
+  tab = open_game()
+  set_sliders(tab, toss_of(10, 20, 0, bearing))
+  expect sliders(tab)[3] == "center" and tab.attribute("Grip side", "aria-valuetext") == "center"
+  expect tab.value("Grip side") == "{bearing}"
+  tab.type("Grip off center", "1")
+  expect sliders(tab)[3] == "{side}, {bearing}°"
+  expect tab.attribute("Grip side", "aria-valuetext") == "{side}, {bearing} degrees"
+}
+
+test "the longest side moves neither its slider nor Toss, at any width" {
+  set_time_limit(120s)
+  tab = open_game()
+  for width in [320, 360, 390, 450, 700, 1280] {
+    tab.resize(width, 800)
+    set_sliders(tab, toss_of(40, 45, 0, 157))
+    centered = (tab.bounding_box("Grip side"), tab.bounding_box("Toss"))
+    tab.type("Grip off center", "1")
+    expect sliders(tab)[3] == "near right, 157°"
+    expect (tab.bounding_box("Grip side"), tab.bounding_box("Toss")) == centered
+  }
+}
+
+test "a double click makes one toss" {
+  set_time_limit(120s)
+  tab = open_game()
+  tab.double_click("Toss")
+  expect tab.is_visible("In the air…") and tab.is_visible("Toss 1 of 5")
+  wait(8s)
+  expect tab.is_visible("Toss 2 of 5") and tosses_made(tab) == 1
+}
 
 fn press_twice(tab: BrowserTab, target: Str, key: Str) {
   tab.press_in(target, key)

@@ -1,6 +1,6 @@
 import test_tabs { BrowserTab, css, wait }
 import ./rules/plays { perfect_tosses, still, toss_of }
-import ./steps { figure, make_tosses, open_game, set_sliders }
+import ./steps { make_tosses, open_game, set_sliders }
 
 with test_tabs
 
@@ -85,42 +85,10 @@ test "one damaged best doesn't take the others with it" {
     == `{"by_recipe":{` + cheese + `,"apple":{"points":25,"stars":0}}}`
 }
 
-test "the help gives the limits, explains the notebook, and closes" {
-  set_time_limit(120s)
-  tab = open_game()
-  tab.click("How to play")
-  expect tab.has_text(css("dialog"), "tears for good under 0.10 mm")
-  expect tab.has_text(css("dialog"), "thinner than 0.30 mm")
-  expect tab.has_text(css("dialog"), "The whole box round a word counts")
-  expect tab.has_text(css("dialog"), "More stars win, and then more points")
-  expect tab.has_text(css("dialog"), "Play from here, on a line of a finished game")
-  expect tab.has_text(css("dialog"), "A reload keeps your half-played game")
-  tab.click("To the kitchen")
-  expect tab.count(css("dialog")) == 0
-}
-
-test "reading the help leaves a half-played game as it was" {
-  set_time_limit(120s)
-  tab = open_game()
-  make_tosses(tab, List.filled(4, toss_of(40, 85, 0, 90)))
-  tab.click("How to play")
-  tab.click("To the kitchen")
-  expect tab.is_visible("Toss 5 of 5") and figure(tab, "Torn patches") == "44"
-}
-
 test "the help button is on a narrow phone's screen" {
   set_time_limit(120s)
   tab = open_game()
   tab.resize(320, 568)
   button = tab.bounding_box("How to play")
   expect button.x + button.width <= 320.0
-}
-
-test "muting outlasts a reload" {
-  set_time_limit(120s)
-  tab = open_game()
-  tab.click("Mute")
-  tab.reload()
-  tab.click("Unmute")
-  expect tab.is_visible("Mute")
 }

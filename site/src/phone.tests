@@ -1,7 +1,7 @@
 // The page on a small touch screen.
 import test_tabs { BrowserTab, becomes_true, css, wait }
 import ./rules/plays { perfect_tosses }
-import ./steps { blank_tab, keep_game, make_tosses, pixel }
+import ./steps { blank_tab, keep_game, make_tosses, open_game, pixel }
 
 with test_tabs
 
@@ -154,4 +154,13 @@ test "the page does go to the score if the picture is out of sight, or a reload 
   }
 
   expect phone.tab.is_focused(css(".results")) and phone.shows_all_of(css(".total"))
+}
+
+test "a phone shows the picture and the Toss button at once" {
+  set_time_limit(120s)
+  tab = open_game()
+  tab.resize(390, 844)
+  button = tab.bounding_box("Toss")
+  expect not tab.overflows_horizontally(css("html"))
+  expect button.y + button.height - tab.bounding_box(css("canvas")).y < 700.0
 }
