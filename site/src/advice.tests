@@ -1,9 +1,10 @@
-import test_tabs { css }
+import test_tabs { BrowserTab, css, wait }
 import vectors { vec2 }
 import ./rules/flaws { BareSpot }
 import ./rules/plays { disc, opening_then, perfect_tosses, played, still, tearing_tosses, toss_of }
 import ./rules/recipe { Recipe }
-import ./steps { make_tosses, open_game }
+import ./rules/toss { Toss }
+import ./steps { make_tosses, open_game, set_sliders }
 
 test "she points to the thickest part" {
   patches = disc.patches.map(patch => {
@@ -58,4 +59,32 @@ test "Oma mentions a tear after the toss that made it, and not after the next" w
   expect tab.has_text(css(".advice"), "That tear is there for good.")
   make_tosses(tab, [still])
   expect not tab.has_text(css(".advice"), "That tear is there for good.")
+}
+
+fn advice(tab: BrowserTab) -> Text { tab.texts(css(".advice [role=status]"))[0] }
+
+// Makes the toss, and returns each thing that she says while it's in the air.
+fn calls_during(tab: BrowserTab, toss: Toss) -> List<Text> {
+  set_sliders(tab, toss)
+  tab.click(css("#toss"))
+  var calls = List<Text>()
+  while tab.is_visible("In the air…") {
+    if calls.last() != advice(tab) { calls.push(advice(tab)) }
+    wait(250ms)
+  }
+
+  calls
+}
+
+test "she warns before a tear, cries out as it comes, and is calm at the next toss" with test_tabs {
+  set_time_limit(120s)
+  hard = toss_of(40, 85, 0, 90)
+  tab = open_game()
+  make_tosses(tab, List.filled(3, hard))
+  expect advice(tab) == "It's thickest on the near side. Grip it there and spin, but softly."
+  expect calls_during(tab, hard) == ["Hopp!", "Ach! It's tearing!"]
+  expect advice(tab)
+    == "That tear is there for good. Gently! It's close to tearing in the middle. "
+      + "This toss lands on the table."
+  expect calls_during(tab, still) == ["Hopp!"]
 }

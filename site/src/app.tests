@@ -1,6 +1,6 @@
 import test_tabs { css, wait }
 import ./rules/plays { toss_of }
-import ./steps { make_tosses, open_game, shows_cloth }
+import ./steps { blank_tab, make_tosses, open_game, outcomes, progress, shows_cloth }
 
 with test_tabs
 
@@ -62,6 +62,19 @@ test "the camera follows the toss, unless the player has asked for less motion" 
   tab.click("Toss")
   wait(1s)
   expect shows_cloth(tab, 210.0, 375.0) == is_reduced
+}
+
+// These texts are in players' browsers, so they have to go on being read just as they're spelled.
+test "saved bests, Mute and a half-played game still open" {
+  set_time_limit(120s)
+  toss = `{"lift":100,"spin":63,"grip":{"reach":36,"bearing":70}}`
+  tab = blank_tab()
+  tab.store(:local, "bests", `{"by_recipe":{"cherry":{"points":325,"stars":1}}}`)
+  tab.store(:local, "muted", "true")
+  tab.store(:session, "game", `{"recipe":"cheese","tosses":[` + toss + `],"followed":[]}`)
+  tab.visit("/")
+  expect progress(tab) == "Cheese, Toss 2 of 5" and outcomes(tab) == ["0.384 mm"]
+  expect tab.count(css("#recipe-cherry .earned")) == 1 and tab.is_visible("Unmute")
 }
 
 test "random clicking and typing never breaks the page" {

@@ -26,6 +26,22 @@ test "a centered grip has no side, and the slider keeps its setting" {
   expect tab.attribute("Grip side", "aria-valuetext") == "{side}, {bearing} degrees"
 }
 
+test "each side has its name from its first degree to its last" {
+  set_time_limit(120s)
+  tab = open_game()
+  tab.type("Grip off center", "50")
+  for (side, first, last) in [
+    ("far side", 0, 22), ("far right", 23, 67), ("right", 68, 112),
+    ("near right", 113, 157), ("near side", 158, 202), ("near left", 203, 247),
+    ("left", 248, 292), ("far left", 293, 337), ("far side", 338, 359),
+  ] {
+    for bearing in [first, last] {
+      tab.type("Grip side", "{bearing}")
+      expect sliders(tab)[3] == "{side}, {bearing}°"
+    }
+  }
+}
+
 test "the longest side moves neither its slider nor Toss, at any width" {
   set_time_limit(120s)
   tab = open_game()

@@ -1,6 +1,6 @@
 import test_tabs { BrowserTab, css, wait }
 import ./rules/plays { perfect_tosses, still, toss_of }
-import ./steps { make_tosses, open_game, set_sliders }
+import ./steps { make_tosses, open_game, progress, set_sliders }
 
 with test_tabs
 
@@ -18,6 +18,22 @@ test "changing the recipe in the middle of a game asks first" {
   tab.click(css("#recipe-cherry"))
   tab.click("Throw it away")
   expect tab.is_visible("Toss 1 of 5") and tab.is_visible("124 × 86 cm") and tab.is_visible("360 g")
+}
+
+test "the chosen recipe's button does nothing, and the thickness colors last until a reload" {
+  set_time_limit(120s)
+  colors = "Color the dough by thickness"
+  tab = open_game()
+  tab.click(colors)
+  make_tosses(tab, [toss_of(40, 45, 0, 90)])
+  tab.click(css("#recipe-apple"))
+  expect tab.count(css("dialog")) == 0 and progress(tab) == "Apple, Toss 2 of 5"
+  tab.click(css("#recipe-cheese"))
+  expect tab.has_text(css("dialog"), "Throw this sheet away?")
+  tab.click("Throw it away")
+  expect progress(tab) == "Cheese, Toss 1 of 5" and tab.is_checked(colors)
+  tab.reload()
+  expect progress(tab) == "Cheese, Toss 1 of 5" and not tab.is_checked(colors)
 }
 
 test "a recipe's best outlasts a reload and a worse game" {

@@ -2,7 +2,7 @@ import test_tabs { BrowserTab, TestColor, becomes_true, css, wait }
 import ./rules/plays {
   final_score, opening_then, perfect_tosses, played, still, tearing_tosses, toss_of,
 }
-import ./steps { color_at, make_tosses, open_game, shows_cloth }
+import ./steps { color_at, make_tosses, open_game, outcomes, shows_cloth }
 
 with test_tabs
 
@@ -99,6 +99,51 @@ test "the recipe under the score gives each lost word's cause, large enough for 
 
   expect tab.count(css(".reading small")) == verdicts.count(verdict => verdict != :legible)
   expect tab.bounding_boxes(css(".reading small")).all(box => box.height >= 13.0)
+}
+
+// Returns the score's heading, its points, the highlighted button and what Oma says.
+fn summary(tab: BrowserTab) -> List<Text> {
+  parts = [".verdict h2", ".total dd", ".results button.primary", ".advice [role=status]"]
+  parts.flat_map(part => tab.texts(css(part)))
+}
+
+test "a ruined sheet is dumplings, and Oma counts the words lost in each way" {
+  set_time_limit(120s)
+  tab = open_game()
+  make_tosses(tab, List.filled(2, toss_of(100, 100, 100, 90)) + List.filled(3, still))
+  expect outcomes(tab) == ["1 patch torn", "153 patches torn", "0.132 mm", "0.132 mm", "0.132 mm"]
+  expect tab.texts(css(".tally dt")) == ["4 of 27 words read", "81% of the table covered", "Score"]
+  expect summary(tab) == [
+    "Dumplings, perhaps",
+    "121",
+    "Try again",
+    "You lost 15 words to thick dough, 7 words to holes, and 1 word to bare cloth.",
+  ]
+}
+
+test "two stars highlight Try again, and Oma names all four bare quarters" {
+  set_time_limit(120s)
+  tab = open_game()
+  make_tosses(tab, List.filled(3, toss_of(40, 85, 0, 90)))
+  make_tosses(tab, [toss_of(40, 50, 0, 90), toss_of(40, 25, 0, 90)])
+  expect summary(tab) == [
+    "Every word!",
+    "369",
+    "Try again",
+    "You lost the third star to bare cloth at the far left, far right, near left and near right.",
+  ]
+}
+
+test "three stars highlight Next recipe, and leave Oma speechless" {
+  set_time_limit(120s)
+  tab = open_game()
+  make_tosses(tab, perfect_tosses(:apple))
+  expect summary(tab) == [
+    "Oma is speechless",
+    "370",
+    "Next recipe",
+    "You could read a love letter through that. Fetch the butter!",
+  ]
 }
 
 test "dough that was never stretched scores only what it covers, and can be tried again" {
