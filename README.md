@@ -18,7 +18,7 @@ or press Escape, to call the toss off. The sliders and the Toss button do the sa
 It's written in Stet, whose pages are experimental. It has been tried only in Chromium.
 
     stet run --watch       # serves it, with Node 22.15 or later
-    stet test --scripts    # needs Chromium and Node, and Python for the test of Mute
+    stet test --scripts    # needs Chromium and Node
     stet prove
 
 ## What the player is shown
@@ -221,7 +221,7 @@ These are **only tested**:
 - Back and Forward give the tab's one game, which no proof covers. test/one_game.mjs draws ways of
   playing, leaving and coming back, and compares the page with a plain model.
 - Mute, here or in another tab, silences every sound of a game at once, and Unmute brings none back.
-  Play from here and a reload are silent. test/mute.py measures what would reach the speakers, but
+  Play from here and a reload are silent. test/mute.mjs measures what would reach the speakers, but
   nobody has listened to it.
 
 ## Where the brief was silent

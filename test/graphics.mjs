@@ -1,9 +1,9 @@
 #!/usr/bin/env node
 // Restarts Chromium's graphics process, as a driver's reset would. That wipes the canvas.
 import assert from "node:assert/strict"
-import { readFileSync } from "node:fs"
 import { setTimeout as sleep } from "node:timers/promises"
 import { runTests } from "./browser/chromium.mjs"
+import { hears, listen } from "./browser/ear.mjs"
 import { opening } from "./browser/game.mjs"
 import { Visitor } from "./browser/visitor.mjs"
 
@@ -16,10 +16,6 @@ const flags = [
   "--disable-gpu-process-crash-limit",
   "--window-size=500,700",
 ]
-
-const listen = tab => tab.send("Page.addScriptToEvaluateOnNewDocument", {
-  source: readFileSync(new URL("sound/ear.js", import.meta.url), "utf8"),
-})
 
 const photograph = tab => tab.run(() => document.querySelector("canvas").toDataURL())
 
@@ -38,7 +34,7 @@ const crash = tab => tab.browser.send("Browser.crashGpuProcess")
 async function expectARestartToChangeNothing(tab, restart = crash) {
   const picture = await photographWhenStill(tab)
   const words = await tab.texts("main")
-  await tab.run(() => hears(3))
+  await hears(tab, 3)
   await tab.run(() => {
     window.isRestored = false
     document.querySelector("canvas").addEventListener("contextrestored", () => window.isRestored = true)
@@ -49,7 +45,7 @@ async function expectARestartToChangeNothing(tab, restart = crash) {
   await sleep(1000)
   assert(await photograph(tab) === picture, "the same picture comes back")
   assert.deepEqual(await tab.texts("main"), words)
-  assert(!await tab.run(() => hears(1)), "nothing is heard")
+  assert(!await hears(tab, 1), "nothing is heard")
 }
 
 await runTests({
