@@ -1,4 +1,5 @@
 // The sliders that aim a toss, and the button that makes it.
+import ./aiming
 import ./play
 import ./rules/game { tosses_per_game }
 import ./rules/toss { Grip, Percent, Toss }
@@ -6,7 +7,7 @@ import ./session
 import ./wording
 
 pub view Controls() {
-  aim = play.aim
+  aim = aiming.aim
 
   <section class="controls" aria-label="Your toss">
     <TossCount/>
@@ -14,19 +15,19 @@ pub view Controls() {
       label="Lift"
       hint="Keeps it up, and stretching, for longer."
       percent={aim.lift}
-      on.slide={play.set_aim(Toss { ..play.aim, lift: value })}
+      on.slide={aiming.set_aim(Toss { ..aiming.aim, lift: value })}
     />
     <Slider
       label="Spin"
       hint="Spreads it, most of all round your grip."
       percent={aim.spin}
-      on.slide={play.set_aim(Toss { ..play.aim, spin: value })}
+      on.slide={aiming.set_aim(Toss { ..aiming.aim, spin: value })}
     />
     <Slider
       label="Grip off center"
       hint="With lift, draws it out along that line."
       percent={aim.grip.reach}
-      on.slide={play.set_grip(Grip { ..play.aim.grip, reach: value })}
+      on.slide={aiming.set_grip(Grip { ..aiming.aim.grip, reach: value })}
     />
     <SideSlider grip={aim.grip}/>
     <TossButton/>
@@ -109,7 +110,7 @@ view SideSlider(grip: Grip) {
       min="0"
       max="359"
       value={grip.bearing}
-      on.input={play.set_grip(Grip { ..play.aim.grip, bearing: value })}
+      on.input={aiming.set_grip(Grip { ..aiming.aim.grip, bearing: value })}
     />
   </label>
 }

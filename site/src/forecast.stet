@@ -1,5 +1,6 @@
 // Tries the toss that's being aimed on a copy of the dough, to show where its edges will end up. It
 // doesn't give the tears away, since judging those is the game.
+import ./aiming
 import ./play
 import ./rules/flight { Flight }
 import ./rules/geometry { Vector }
@@ -22,9 +23,9 @@ task follow_aim {
 
   @edges = []
   while play.is_aiming {
-    tried = play.aim
+    tried = aiming.aim
     @edges = await edges_after(tried)
-    await until play.aim != tried
+    await until aiming.aim != tried
   }
 }
 

@@ -1,6 +1,7 @@
-// The toss that's being aimed, and the tasks that fly it and read out the score.
+// The drag, and the tasks that fly a toss and read out the score.
 import browser
 import widgets/dialog
+import ./aiming
 import ./best_games
 import ./bests
 import ./drawing/pose { Pose, held_height }
@@ -8,18 +9,12 @@ import ./reload
 import ./rules/best_game { FinishedGame }
 import ./rules/flight { step_seconds }
 import ./rules/geometry { Vector }
-import ./rules/kept_game { FollowedTosses, KeptGame }
+import ./rules/kept_game { KeptGame }
 import ./rules/recipe { Recipe }
 import ./rules/swipe { Swipe }
-import ./rules/toss { Grip, Toss, centered, is_within_reach, share }
+import ./rules/toss { Grip, Toss, is_within_reach, share }
 import ./session
 import ./sound
-
-const first_aim = Toss { lift: 40, spin: 45, grip: centered }
-
-pub var aim = reload.found.aim() else first_aim
-
-var followed: FollowedTosses = reload.found.followed
 
 pub var drag: Swipe? = none
 var seconds_since_step = 0.0
@@ -43,12 +38,9 @@ pub live toss_number = session.current.tosses_made + if @is_aiming { 1 } else { 
 pub live is_being_read =
   session.current.phase is :scored(result) and @words_marked < result.verdicts.size
 
-// This is what the sliders will hold when the toss that's in the air has landed.
-live next_aim = @followed.get(session.current.tosses_made) else @aim
-
 pub live current_pose = Pose(
   session.current,
-  if @is_flying { @next_aim } else { @aim },
+  if @is_flying { aiming.next_aim } else { aiming.aim },
   seconds_since_step: @seconds_since_step,
   is_calm: @is_calm,
 )
@@ -59,15 +51,14 @@ pub fn may_start() -> Bool {
   await dialog.confirm("Throw this sheet away?", accept: "Throw it away", decline: "Keep it")
 }
 
-fn keep_game() { reload.keep(KeptGame.of(session.current, @followed)) }
+fn keep_game() { reload.keep(KeptGame.of(session.current, aiming.followed)) }
 
 // The game begins with fresh dough, or else plays on from one of an old game's tosses.
 pub fn start(recipe: Recipe, old_tosses: List<Toss> = [], made: Size = 0) {
   claim after session.restart(_, _) returned _ { reload.keep called }
 
   session.restart(recipe, old_tosses[..made])
-  @followed = old_tosses
-  @aim = old_tosses.get(made) else first_aim
+  aiming.reset(old_tosses, made)
   @drag = none
   @words_marked = 0
   @is_new_best_game = false
@@ -75,27 +66,15 @@ pub fn start(recipe: Recipe, old_tosses: List<Toss> = [], made: Size = 0) {
   keep_game()
 }
 
-pub fn set_aim(toss: Toss) {
-  claim identical(session.current, old session.current)
-
-  @aim = toss
-}
-
-pub fn set_grip(grip: Grip) {
-  claim identical(session.current, old session.current)
-
-  @aim.grip = grip
-}
-
 pub fn toss_dough() {
   claim after session.throw(_) returned true { reload.keep called }
 
   @drag = none
-  if not session.throw(@aim) { return }
+  if not session.throw(aiming.aim) { return }
   keep_game()
   @has_tossed_since_load = true
   @is_calm = Window.matches_media("(prefers-reduced-motion: reduce)")
-  sound.whoosh(@aim.seconds_aloft(), share(@aim.spin))
+  sound.whoosh(aiming.aim.seconds_aloft(), share(aiming.aim.spin))
 }
 
 pub fn begin_drag(pointer: Int, spot: Vector) {
@@ -104,8 +83,8 @@ pub fn begin_drag(pointer: Int, spot: Vector) {
   if not @is_aiming or (@drag is some(other) and other.pointer != pointer) { return }
   place = @current_pose.camera().unproject(spot, held_height)
   if not is_within_reach(place, session.current.dough) { return }
-  @aim.grip = Grip.nearest(place, session.current.dough)
-  @drag = Swipe { pointer, from: spot, to: spot, aim: @aim }
+  aiming.set_grip(Grip.nearest(place, session.current.dough))
+  @drag = Swipe { pointer, from: spot, to: spot, aim: aiming.aim }
 }
 
 pub fn move_drag(pointer: Int, spot: Vector) {
@@ -113,7 +92,7 @@ pub fn move_drag(pointer: Int, spot: Vector) {
 
   if edit @drag is some(held) and held.pointer == pointer {
     held.to = spot
-    @aim = held.toss() else held.aim
+    aiming.set_aim(held.toss() else held.aim)
   }
 }
 
@@ -131,7 +110,7 @@ pub fn lose_pointer(pointer: Int) {
 pub fn cancel_drag() {
   claim identical(session.current, old session.current)
 
-  if @drag.take() is some(held) { @aim = held.aim }
+  if @drag.take() is some(held) { aiming.set_aim(held.aim) }
 }
 
 task fly {
@@ -155,7 +134,7 @@ fn advance(seconds: F64) {
     session.step()
   }
 
-  if not @is_flying { @aim = @next_aim }
+  if not @is_flying { aiming.set_aim(aiming.next_aim) }
   if was_aloft and @current_pose.progress() == 1.0 { sound.flop() }
   if @has_just_torn and not had_torn { sound.rip() }
 }

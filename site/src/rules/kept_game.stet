@@ -46,11 +46,6 @@ pub fn read_kept_game(text: Str?) -> KeptGame {
   json.try_decode<KeptGame>(saved) else KeptGame.fresh(:apple)
 }
 
-// Returns what the sliders hold, or none if the game has no toss to go by.
-pub fn KeptGame.aim(self) -> Toss? {
-  if @followed.get(@tosses.size) is some(next) { next } else { @tosses.last() }
-}
-
 pub proof fn reads_back(kept: KeptGame) { claim read_kept_game(json.encode(kept)) == kept }
 
 // `back` is the game that the kept recipe and tosses make. The same tosses always make the same

@@ -31,14 +31,6 @@ test "of a scored game, only the recipe is kept" {
     == KeptGame { recipe: :cherry, tosses: [], followed: [] }
 }
 
-test "the aim is the old game's next toss, or else the last one that was made" {
-  (old_game, mine) = (perfect_tosses(:apple), [toss_of(1, 2, 3, 4), toss_of(5, 6, 0, 8)])
-  expect KeptGame { recipe: :apple, tosses: [], followed: [] }.aim() is none
-  expect KeptGame { recipe: :apple, tosses: mine, followed: [] }.aim() == mine[1]
-  expect KeptGame { recipe: :apple, tosses: [], followed: old_game }.aim() == old_game[0]
-  expect KeptGame { recipe: :apple, tosses: mine, followed: old_game }.aim() == old_game[2]
-}
-
 test "a game that's missing or damaged gives way to fresh Apple dough" {
   toss = `{"lift":40,"spin":65,"grip":{"reach":0,"bearing":90}}`
   text = `{"recipe":"cherry","tosses":[` + toss + `],"followed":[]}`
