@@ -2,6 +2,8 @@ import widgets/dialog
 import widgets/tooltips
 import ./advice { advice_on }
 import ./controls { Controls }
+import ./dragging
+import ./flying
 import ./forecast
 import ./gauge { Gauge }
 import ./handover
@@ -29,7 +31,7 @@ claim before session.restart(_, _) {
 // Once a game has begun, only the button or the end of a drag uses up a toss, and only its flight
 // stretches the dough.
 claim never uses session.throw except [controls.TossButton, play.finish_drag]
-claim never uses session.step except [play.fly]
+claim never uses session.step except [flying.fly]
 
 // Not even session.stet may toss, step or roll out dough by another way.
 claim never uses Game.toss except [session.throw, replay.game_after]
@@ -58,12 +60,12 @@ view Page() {
   // The first game is made only as the page loads. A claim at the top level can't name a var.
   claim never uses session.first_game except [session.current]
 
-  <main class="light" hidden={reload.is_outdated} on.keydown.escape={play.cancel_drag()}>
+  <main class="light" hidden={reload.is_outdated} on.keydown.escape={dragging.cancel()}>
     <Header/>
     <div class="scene">
       <Stage/>
       <p class="advice">
-        <b>"Oma"</b><span role="status">{advice_on(session.current, play.has_just_torn)}</span>
+        <b>"Oma"</b><span role="status">{advice_on(session.current, session.has_just_torn)}</span>
       </p>
     </div>
     <div class="panel">

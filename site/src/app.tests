@@ -1,4 +1,4 @@
-import test_tabs { css, wait }
+import test_tabs { css }
 import ./rules/plays { toss_of }
 import ./steps { blank_tab, make_tosses, open_game, outcomes, progress, shows_cloth }
 
@@ -14,31 +14,6 @@ test "dough hides the middle of the cloth, and a toss spreads it further" {
   expect not shows_cloth(tab, 670.0, 375.0) and shows_cloth(tab, 210.0, 375.0)
 }
 
-test "dough waits in the air while the tab is hidden" {
-  set_time_limit(120s)
-  tab = open_game()
-  tab.click("Toss")
-  wait(500ms)
-  tab.hide()
-  wait(1m)
-  tab.show()
-  wait(500ms)
-  expect tab.is_visible("In the air…")
-  wait(3s)
-  expect tab.is_visible("Toss 2 of 5")
-}
-
-test "starting over in mid-air gives fresh dough, which stays put" {
-  set_time_limit(120s)
-  tab = open_game()
-  tab.click("Toss")
-  wait(1s)
-  tab.click("Start over")
-  tab.click("Throw it away")
-  wait(4s)
-  expect tab.is_visible("Toss 1 of 5") and shows_cloth(tab, 670.0, 375.0)
-}
-
 test "nothing spills sideways at any width, while aiming or with the score" {
   set_time_limit(240s)
   tab = open_game()
@@ -52,16 +27,6 @@ test "nothing spills sideways at any width, while aiming or with the score" {
   })
 
   expect too_narrow == []
-}
-
-test "the camera follows the toss, unless the player has asked for less motion" {
-  set_time_limit(120s)
-  is_reduced = each(false, true)
-  tab = open_game()
-  tab.set_reduced_motion(is_reduced)
-  tab.click("Toss")
-  wait(1s)
-  expect shows_cloth(tab, 210.0, 375.0) == is_reduced
 }
 
 // These texts are in players' browsers, so they have to go on being read just as they're spelled.

@@ -55,11 +55,11 @@ view TossButton() {
   <button
     id="toss"
     class="primary big"
-    aria-disabled={play.is_flying}
+    aria-disabled={session.is_flying}
     on.keydown={ignore_double_press(event)}
     on.click={play.toss_dough()}
   >
-    if play.is_flying {
+    if session.is_flying {
       "In the air…"
     } else if session.current.is_last_toss_next() {
       "Toss onto the table"
@@ -70,8 +70,10 @@ view TossButton() {
 }
 
 view TossCount() {
+  current = session.current.tosses_made + if session.is_aiming { 1 } else { 0 }
+
   <div class="toss-count">
-    <h2>"Toss {play.toss_number} of {tosses_per_game}"</h2>
+    <h2>"Toss {current} of {tosses_per_game}"</h2>
     for number in 1..=tosses_per_game {
       <span class="ball" class.used={number <= session.current.tosses_made}></span>
     }

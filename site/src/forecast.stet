@@ -1,7 +1,6 @@
 // Tries the toss that's being aimed on a copy of the dough, to show where its edges will end up. It
 // doesn't give the tears away, since judging those is the game.
 import ./aiming
-import ./play
 import ./rules/flight { Flight }
 import ./rules/geometry { Vector }
 import ./rules/outline { outline_of }
@@ -15,14 +14,14 @@ pub var edges: List<List<Vector>> = []
 
 task follow_aim {
   // Playing on from an old game can change the dough and leave the toss's number as it was.
-  restart on play.is_aiming, session.current.lines, session.current.recipe
+  restart on session.is_aiming, session.current.lines, session.current.recipe
 
   claim never uses session.restart
   claim never uses session.throw
   claim never uses session.step
 
   @edges = []
-  while play.is_aiming {
+  while session.is_aiming {
     tried = aiming.aim
     @edges = await edges_after(tried)
     await until aiming.aim != tried

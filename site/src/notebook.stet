@@ -37,7 +37,7 @@ var leaf = Leaf.this_game
 
 // A toss turns to the leaf where its line will go.
 task follow_toss {
-  run while play.is_flying
+  run while session.is_flying
 
   @leaf = :this_game
 }

@@ -10,6 +10,10 @@ import ./rules/toss { Toss }
 
 pub var current = first_game()
 
+pub live is_aiming = @current.phase is :aiming
+pub live is_flying = @current.phase is :flying(_)
+pub live has_just_torn = @current.has_just_torn()
+
 // No proof can say who assigns to a var, as code that put back an earlier game would. So restart,
 // throw and step each leave a copy here, and page tests compare the two after every event.
 var as_last_left = @current

@@ -3,6 +3,8 @@ import browser
 import vectors { vec2 }
 import ./drawing/camera { picture_width }
 import ./drawing/scene { Scene }
+import ./dragging
+import ./flying
 import ./forecast
 import ./gauge
 import ./play
@@ -16,9 +18,9 @@ var times_wiped = 0
 
 live shown = Scene {
   game: session.current,
-  pose: play.current_pose,
+  pose: flying.current_pose,
   forecast: forecast.edges,
-  drag: play.drag,
+  drag: dragging.drag,
   words_marked: play.words_marked,
   shows_map: gauge.shows_map,
 }
@@ -47,7 +49,7 @@ fn spot_of(event: PointerEvent) -> Vector { vec2(event.x, event.y) * (picture_wi
 fn listen_to(canvas: HTMLCanvasElement) {
   // A finger that has gripped the dough drags it, and any other scrolls the page.
   canvas.on_touchstart(
-    event => if play.drag is not none { event.prevent_default() },
+    event => if dragging.drag is not none { event.prevent_default() },
     passive: false,
   )
 
@@ -67,12 +69,12 @@ pub view Stage() {
     height={@pixels_across * 3 / 4}
     role="img"
     aria-label="A sheet of dough, over a cloth that's printed with the recipe for {session.current.recipe.title}"
-    class.aiming={play.is_aiming}
+    class.aiming={session.is_aiming}
     on.mount={listen_to(element)}
-    on.pointerdown={if event.button == 0 { play.begin_drag(event.id, spot_of(event)) }}
-    on.pointermove={play.move_drag(event.id, spot_of(event))}
+    on.pointerdown={if event.button == 0 { dragging.begin(event.id, spot_of(event)) }}
+    on.pointermove={dragging.move(event.id, spot_of(event))}
     on.pointerup={play.finish_drag(event.id)}
-    on.pointercancel={play.cancel_drag()}
-    on.lostpointercapture={play.lose_pointer(event.id)}
+    on.pointercancel={dragging.cancel()}
+    on.lostpointercapture={dragging.lose_pointer(event.id)}
   ></canvas>
 }
