@@ -1,5 +1,6 @@
 // The sliders that aim a toss, and the button that makes it.
 import ./aiming
+import ./double_press
 import ./play
 import ./rules/game { tosses_per_game }
 import ./rules/toss { Grip, Percent, Toss }
@@ -34,20 +35,13 @@ pub view Controls() {
   </section>
 }
 
-const double_press_ms = 500.0
-
 view TossButton() {
   var is_double_press = false
 
-  // Beginning a game moves the focus here, where a second press would throw a toss that wasn't
-  // aimed.
+  // A key that went down too soon is ignored for as long as it's held.
   fn ignore_double_press(event: KeyEvent) {
     if event.key is not "Enter" | " " { return }
-    if not event.repeat {
-      @is_double_press =
-        play.began_at is some(began) and event.time_stamp - began <= double_press_ms
-    }
-
+    if not event.repeat { @is_double_press = double_press.is_too_soon(event) }
     if @is_double_press { event.prevent_default() }
   }
 

@@ -3,6 +3,7 @@ import fields
 import extra/data_table
 import widgets/tabs
 import ./best_games
+import ./marking
 import ./play
 import ./results { StarRow }
 import ./rules/recipe { Recipe }
@@ -125,7 +126,7 @@ view Lines(label: Str, recipe: Recipe, lines: [Line]) {
         <button
           class="small"
           aria-label="Play from here, toss {entry.number}"
-          disabled={play.is_being_read}
+          disabled={marking.is_under_way}
           on.click={play_from(recipe, tosses_in(lines), entry.number)}
         >
           "Play from here"

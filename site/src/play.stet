@@ -1,32 +1,21 @@
-// Starting a game, making a toss, and finishing and reading out the score.
-import browser
+// The three moves of a game: starting it, tossing and finishing it. Each tells the other parts of
+// the page what has happened.
 import widgets/dialog
 import ./aiming
 import ./best_games
 import ./bests
+import ./double_press
 import ./dragging
 import ./flying
+import ./marking
 import ./reload
 import ./rules/best_game { FinishedGame }
 import ./rules/kept_game { KeptGame }
 import ./rules/recipe { Recipe }
 import ./rules/toss { Toss }
 import ./session
-import ./sound
 
 pub var is_new_best_game = false
-
-// A reload during the last toss opens on the score, before any click has allowed sound.
-pub var has_tossed_since_load = false
-
-// This is when the player last began a game, in milliseconds on the clock that stamps events.
-pub var began_at: F64? = none
-
-// The words are marked on the table one at a time, as if someone were reading them out.
-pub var words_marked = 0
-
-pub live is_being_read =
-  session.current.phase is :scored(result) and @words_marked < result.verdicts.size
 
 // Asks the player first, if a new game would throw away one that's half played.
 pub fn may_start() -> Bool {
@@ -43,9 +32,9 @@ pub fn start(recipe: Recipe, old_tosses: List<Toss> = [], made: Size = 0) {
   session.restart(recipe, old_tosses[..made])
   aiming.reset(old_tosses, made)
   dragging.end()
-  @words_marked = 0
+  marking.reset()
   @is_new_best_game = false
-  @began_at = window.performance.now()
+  double_press.start_timing()
   keep_game()
 }
 
@@ -55,7 +44,6 @@ pub fn toss_dough() {
   dragging.end()
   if not session.throw(aiming.aim) { return }
   keep_game()
-  @has_tossed_since_load = true
   flying.take_off(aiming.aim)
 }
 
@@ -73,11 +61,4 @@ task finish_game {
   finished = FinishedGame.of(session.current) else panic("a scored game is finished")
   @is_new_best_game = best_games.offer(session.current.recipe, finished)
   keep_game()
-  for verdict in result.verdicts {
-    await sleep(70ms)
-    @words_marked += 1
-    if verdict == :legible and @has_tossed_since_load {
-      sound.chime(F64(@words_marked) / F64(result.verdicts.size))
-    }
-  }
 }

@@ -3,6 +3,7 @@ import browser
 import icons { Icon }
 import ./bests
 import ./drawing/verdicts { style_of }
+import ./marking
 import ./play
 import ./rules/reading { Verdict }
 import ./rules/recipe { Recipe }
@@ -20,14 +21,14 @@ fn play_again(recipe: Recipe) {
 
 // Someone who has watched the dough land goes on to see the words marked, so the page stays put.
 fn take_focus(score: HTMLElement) {
-  score.focus(prevent_scroll: play.has_tossed_since_load and stage.is_in_view())
+  score.focus(prevent_scroll: not marking.is_score_from_reload and stage.is_in_view())
 }
 
 pub view Results(recipe: Recipe, result: Score) {
   is_perfect = result.stars() == 3
 
   // The buttons appear where Toss was, so they'd catch a click that was meant for it.
-  is_being_read = play.is_being_read
+  is_being_read = marking.is_under_way
 
   // The focus doesn't go to a button, where one more press of a key would wipe the result.
   <section class="results" aria-label="Your score" tabindex="-1" on.mount={take_focus(element)}>

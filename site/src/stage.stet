@@ -7,6 +7,7 @@ import ./dragging
 import ./flying
 import ./forecast
 import ./gauge
+import ./marking
 import ./play
 import ./rules/geometry { Vector }
 import ./session
@@ -21,7 +22,7 @@ live shown = Scene {
   pose: flying.current_pose,
   forecast: forecast.edges,
   drag: dragging.drag,
-  words_marked: play.words_marked,
+  words_marked: marking.words_marked,
   shows_map: gauge.shows_map,
 }
 
