@@ -252,7 +252,7 @@ These are **only tested**:
 In site/src, rules/ has the game, with no vars or views. Begin with sheet.stet, flight.stet and
 game.stet. course.stet is only for the proofs, and says what any tosses lead to. drawing/ paints a
 game on the canvas, starting from scene.stet. session.stet holds the game, play.stet aims and flies
-a toss, reload.stet and handover.stet keep the tab's game, and app.stet has the claims about the
+a toss, tab_game.stet and handover.stet keep the tab's game, and app.stet has the claims about the
 whole page. The other files are its parts. test/ has scripts for what Stet's page tests can't do,
 such as listening to Mute or using the browser's back/forward cache.
 

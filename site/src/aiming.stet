@@ -1,12 +1,11 @@
 // The toss that's being aimed, which the sliders show.
-import ./reload
 import ./rules/aim { aim_after, opening_aim }
 import ./rules/kept_game { FollowedTosses }
 import ./rules/toss { Grip, Toss }
 import ./session
 
-pub var aim = opening_aim(reload.found.tosses, reload.found.followed)
-pub var followed: FollowedTosses = reload.found.followed
+pub var aim = opening_aim(session.kept_at_load.tosses, session.kept_at_load.followed)
+pub var followed: FollowedTosses = session.kept_at_load.followed
 
 // This is what the sliders will hold when the toss that's in the air has landed.
 pub live next_aim = aim_after(session.current.tosses_made, @followed, @aim)

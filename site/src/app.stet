@@ -1,6 +1,8 @@
 import widgets/dialog
 import widgets/tooltips
 import ./advice { advice_on }
+import ./best_games
+import ./bests
 import ./controls { Controls }
 import ./dragging
 import ./flying
@@ -10,16 +12,14 @@ import ./handover
 import ./header { Header }
 import ./notebook { Notebook }
 import ./play
-import ./reload
 import ./results { Results }
 import ./rules/game { Game }
 import ./rules/replay
 import ./rules/sheet { Sheet }
 import ./session
-import ./stage { Stage }
-import ./best_games
-import ./bests
 import ./sound
+import ./stage { Stage }
+import ./tab_game
 
 // Nothing else starts a new game, and one that's half played goes only if the player agrees.
 claim never uses session.restart except [header.start_over, results.play_again, notebook.play_from]
@@ -48,19 +48,22 @@ claim never uses Storage.set except [
   bests.record,
   best_games.offer,
   sound.toggle,
-  reload.store,
-  handover.collect,
-  handover.leave,
+  tab_game.write_text,
+  handover.write_note,
+  handover.take_note,
+  handover.name_tab,
+  handover.throw_out_old_notes,
 ]
 
-claim never uses reload.store except [reload.keep, reload.arrive]
-claim never uses reload.keep except [play.keep_game]
+claim never uses tab_game.write_text except [tab_game.save, tab_game.catch_up]
+claim never uses tab_game.save except [play.start, play.toss_dough, play.finish_game]
 
 view Page() {
   // The first game is made only as the page loads. A claim at the top level can't name a var.
   claim never uses session.first_game except [session.current]
+  claim never uses tab_game.take_over except [session.kept_at_load]
 
-  <main class="light" hidden={reload.is_outdated} on.keydown.escape={dragging.cancel()}>
+  <main class="light" hidden={tab_game.is_outdated} on.keydown.escape={dragging.cancel()}>
     <Header/>
     <div class="scene">
       <Stage/>

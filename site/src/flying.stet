@@ -1,11 +1,11 @@
 // The flight's clock, which steps a thrown sheet on as the frames go by.
 import ./aiming
 import ./drawing/pose { Pose }
-import ./reload
 import ./rules/flight { step_seconds }
 import ./rules/toss { Toss, share }
 import ./session
 import ./sound
+import ./tab_game
 
 var seconds_since_step = 0.0
 var is_calm = false
@@ -23,7 +23,7 @@ pub fn take_off(toss: Toss) {
 }
 
 task fly {
-  run while session.is_flying and not reload.is_outdated
+  run while session.is_flying and not tab_game.is_outdated
 
   var last_frame = await Window.next_frame()
   loop {

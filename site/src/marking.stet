@@ -1,5 +1,4 @@
 // The words are marked on the table one at a time, as if someone were reading them out.
-import ./reload
 import ./rules/game { tosses_per_game }
 import ./session
 import ./sound
@@ -8,7 +7,7 @@ pub var words_marked = 0
 
 // A reload during the last toss opens on the score. No click has allowed sound yet, so the words
 // are marked in silence. Nobody has watched the dough land, so the page scrolls to the score.
-pub var is_score_from_reload = reload.found.tosses.size == tosses_per_game
+pub var is_score_from_reload = session.kept_at_load.tosses.size == tosses_per_game
 
 pub live is_under_way =
   session.current.phase is :scored(result) and @words_marked < result.verdicts.size

@@ -8,12 +8,11 @@ import ./double_press
 import ./dragging
 import ./flying
 import ./marking
-import ./reload
 import ./rules/best_game { FinishedGame }
-import ./rules/kept_game { KeptGame }
 import ./rules/recipe { Recipe }
 import ./rules/toss { Toss }
 import ./session
+import ./tab_game
 
 pub var is_new_best_game = false
 
@@ -23,11 +22,9 @@ pub fn may_start() -> Bool {
   await dialog.confirm("Throw this sheet away?", accept: "Throw it away", decline: "Keep it")
 }
 
-fn keep_game() { reload.keep(KeptGame.of(session.current, aiming.followed)) }
-
 // The game begins with fresh dough, or else plays on from one of an old game's tosses.
 pub fn start(recipe: Recipe, old_tosses: List<Toss> = [], made: Size = 0) {
-  claim after session.restart(_, _) returned _ { reload.keep called }
+  claim after session.restart(_, _) returned _ { tab_game.save called }
 
   session.restart(recipe, old_tosses[..made])
   aiming.reset(old_tosses, made)
@@ -35,15 +32,15 @@ pub fn start(recipe: Recipe, old_tosses: List<Toss> = [], made: Size = 0) {
   marking.reset()
   @is_new_best_game = false
   double_press.start_timing()
-  keep_game()
+  tab_game.save()
 }
 
 pub fn toss_dough() {
-  claim after session.throw(_) returned true { reload.keep called }
+  claim after session.throw(_) returned true { tab_game.save called }
 
   dragging.end()
   if not session.throw(aiming.aim) { return }
-  keep_game()
+  tab_game.save()
   flying.take_off(aiming.aim)
 }
 
@@ -60,5 +57,5 @@ task finish_game {
   bests.record(session.current.recipe, result)
   finished = FinishedGame.of(session.current) else panic("a scored game is finished")
   @is_new_best_game = best_games.offer(session.current.recipe, finished)
-  keep_game()
+  tab_game.save()
 }

@@ -1,12 +1,15 @@
 // The game that's being played. No other file can change it, so these are all the ways that it does
 // change, and the claims in app.stet say who may use each one.
-import ./reload
 import ./rules/game { Game, carries_on, tosses_per_game }
 import ./rules/line { tosses_in }
 import ./rules/recipe { Recipe }
 import ./rules/replay { game_after }
 import ./rules/sheet { is_one_stretch }
 import ./rules/toss { Toss }
+import ./tab_game
+
+// This is what the tab had kept when the page loaded. It never changes.
+pub var kept_at_load = tab_game.take_over()
 
 pub var current = first_game()
 
@@ -26,9 +29,9 @@ fn check_untouched() {
 }
 
 pub fn first_game() -> Game {
-  claim result.recipe == reload.found.recipe and tosses_in(result.lines) == reload.found.tosses
+  claim result.recipe == @kept_at_load.recipe and tosses_in(result.lines) == @kept_at_load.tosses
 
-  game_after(reload.found.recipe, reload.found.tosses)
+  game_after(@kept_at_load.recipe, @kept_at_load.tosses)
 }
 
 // The new game has these tosses already made.

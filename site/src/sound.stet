@@ -2,11 +2,11 @@
 import browser
 import random
 import storage
-import ./reload
+import ./tab_game
 
 live muting = storage.slot("muted", false)
 pub live is_muted = @muting.value
-live is_silent = @is_muted or reload.is_outdated
+live is_silent = @is_muted or tab_game.is_outdated
 
 // A browser allows sound only after a click or a key press, so this is made for the first toss.
 var audio: AudioContext? = none
