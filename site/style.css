@@ -7,7 +7,6 @@
   --radius: 10px;
   --paper: #fffaf0;
   --crust: #dcc79c;
-  --cloth: #27578a;
   --panel-width: clamp(21rem, 39vw, 31rem);
 }
 

@@ -2,10 +2,9 @@
 import browser
 import icons { Icon }
 import ./bests
-import ./drawing/verdicts { style_of }
+import ./drawing/cause { Cause, cause_of }
 import ./marking
 import ./play
-import ./rules/reading { Verdict }
 import ./rules/recipe { Recipe }
 import ./rules/score { Score, Stars, points_per_word }
 import ./session
@@ -50,10 +49,10 @@ pub view Results(recipe: Recipe, result: Score) {
     <p class="reading">
       for i, word in recipe.words() key i {
         verdict = result.verdicts.get(i) else continue
-        if verdict == :legible {
-          {word.text}
+        if cause_of(verdict) is some(cause) {
+          <LostWord text={word.text} cause={cause}/>
         } else {
-          <LostWord text={word.text} verdict={verdict}/>
+          {word.text}
         }
         " "
       }
@@ -80,11 +79,9 @@ pub view Results(recipe: Recipe, result: Score) {
 }
 
 // The cause is the word's tag on the table, which is too small to read on a phone.
-view LostWord(text: Str, verdict: Verdict) {
-  style = style_of(verdict)
-
+view LostWord(text: Str, cause: Cause) {
   <span class="lost">
-    <del>{text}</del>" "<small style.background-color={style.color}>{style.tag}</small>
+    <del>{text}</del>" "<small style.background-color={cause.color}>{cause.name}</small>
   </span>
 }
 

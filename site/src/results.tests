@@ -2,6 +2,7 @@ import test_tabs { BrowserTab, TestColor, becomes_true, css, wait }
 import ./rules/plays {
   final_score, opening_then, perfect_tosses, played, still, tearing_tosses, toss_of,
 }
+import ./rules/reading { Verdict }
 import ./steps { color_at, make_tosses, open_game, outcomes, shows_cloth }
 
 with test_tabs

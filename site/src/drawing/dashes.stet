@@ -3,10 +3,11 @@ import browser
 import vectors { vec2 }
 import ../rules/geometry { Vector }
 import ./camera { Place, picture_width }
+import ./colors { dark_brown, paper, red }
 import ./drape { draped }
-import ./marks { draw_tag, red }
 import ./painter { Painter }
 import ./pose { held_height }
+import ./tag { draw_tag }
 
 pub type Edges = List<List<Place>>
 
@@ -21,7 +22,7 @@ pub fn on_table(forecast: [List<Vector>], corner: Vector) -> Edges {
 }
 
 pub fn draw(painter: Painter, edges: Edges) {
-  for places in edges { painter.stroke("#fffaf0", 3.5, places) }
+  for places in edges { painter.stroke(paper, 3.5, places) }
   draw_dashed(painter, edges, red)
 }
 
@@ -36,8 +37,11 @@ pub fn draw_under_dough(painter: Painter, edges: Edges) {
 // Thick dough or the thickness colors would hide the dashes below, so they show through faintly.
 pub fn draw_through_dough(painter: Painter, edges: Edges) {
   draw_dashed(painter, edges, "rgb(168 50 31 / 0.5)")
+}
+
+pub fn draw_caption(painter: Painter) {
   caption_spot = vec2(picture_width / 2.0, 40.0)
-  draw_tag(painter, "The dashes lie on the table below", caption_spot, "#2c1a12", size: 28)
+  draw_tag(painter, "The dashes lie on the table below", caption_spot, dark_brown, text_size: 28)
 }
 
 fn draw_dashed(painter: Painter, edges: Edges, color: Str) {

@@ -14,16 +14,16 @@ fn are_inside_and_apart(tags: [FlawTag]) -> Bool {
 
 test "tags stay in the picture, and hide neither a flaw nor each other" (spots: [(u8, u8); 12]) {
   targets =
-    spots.map(((x, y)) => (Kind.hole, vec2(F64(x), F64(y)).times(picture_size) * (1.0 / 255.0)))
+    spots.map(((x, y)) => (Cause.hole, vec2(F64(x), F64(y)).times(picture_size) * (1.0 / 255.0)))
   tags = lay_out(targets, [])
-  expect tags.map(tag => (tag.kind, tag.spot)) == targets
+  expect tags.map(tag => (tag.cause, tag.spot)) == targets
   expect are_inside_and_apart(tags)
 }
 
-fn tags_after(last: Toss) -> List<(Kind, List<F64>)> {
+fn tags_after(last: Toss) -> List<(Cause, List<F64>)> {
   game = played(:apple, opening_then(last))
   tags_for(final_score(game).flaws, game, Pose(game, last)).map(tag => {
-    (tag.kind, [tag.spot.x, tag.spot.y, tag.middle.x, tag.middle.y].map(at => at.round()))
+    (tag.cause, [tag.spot.x, tag.spot.y, tag.middle.x, tag.middle.y].map(at => at.round()))
   })
 }
 
@@ -48,6 +48,6 @@ test "there's room for six holes and three bare corners" {
   ])
 
   tags = tags_for(final_score(game).flaws, game, Pose(game, last))
-  expect tags.map(tag => tag.kind) == List.filled(6, Kind.hole) + List.filled(3, Kind.bare)
+  expect tags.map(tag => tag.cause) == List.filled(6, Cause.hole) + List.filled(3, Cause.bare)
   expect are_inside_and_apart(tags)
 }

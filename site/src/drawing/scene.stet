@@ -32,36 +32,41 @@ pub fn draw(pen: CanvasRenderingContext2D, scene: Scene) {
   painter = Painter { pen, camera: pose.camera() }
   kitchen.draw_kitchen(painter)
   cloth.draw_table(painter, game.recipe)
-  is_over_table = game.phase is :aiming and game.is_last_toss_next()
-  landing = if is_over_table {
-    dashes.on_table(scene.forecast, pose.table_corner)
-  } else {
-    dashes.in_hands(scene.forecast)
-  }
-
-  if is_over_table { dashes.draw_under_dough(painter, landing) }
-  hands.draw_arms(painter, pose)
-  flour.draw_puff(painter, pose)
-  if scene.shows_map {
-    thickness_map.draw_map(painter, game.dough, pose)
-  } else {
-    dough.draw_dough(painter, game.dough, pose)
-  }
-
   if game.phase is :aiming {
-    if is_over_table {
-      dashes.draw_through_dough(painter, landing)
-    } else {
-      dashes.draw(painter, landing)
-    }
-
+    draw_sheet_with_dashes(painter, scene)
     marks.draw_grip(painter, pose)
+  } else {
+    draw_sheet(painter, scene)
   }
 
   if scene.drag is some(drag) { marks.draw_drag(painter, drag) }
   if game.phase is :scored(score) {
     verdicts.draw_verdicts(painter, game.recipe.words()[..scene.words_marked], score)
-    marks.draw_flaw_tags(painter, flaw_tags.tags_for(score.flaws, game, pose))
+    flaw_tags.draw_flaw_tags(painter, score.flaws, game, pose)
+  }
+}
+
+// The last toss lands on the table, so its dashes go there, under the sheet that's being held.
+fn draw_sheet_with_dashes(painter: Painter, scene: Scene) {
+  if scene.game.is_last_toss_next() {
+    landing = dashes.on_table(scene.forecast, scene.pose.table_corner)
+    dashes.draw_under_dough(painter, landing)
+    draw_sheet(painter, scene)
+    dashes.draw_through_dough(painter, landing)
+    dashes.draw_caption(painter)
+  } else {
+    draw_sheet(painter, scene)
+    dashes.draw(painter, dashes.in_hands(scene.forecast))
+  }
+}
+
+fn draw_sheet(painter: Painter, scene: Scene) {
+  hands.draw_arms(painter, scene.pose)
+  flour.draw_puff(painter, scene.pose)
+  if scene.shows_map {
+    thickness_map.draw_map(painter, scene.game.dough, scene.pose)
+  } else {
+    dough.draw_dough(painter, scene.game.dough, scene.pose)
   }
 }
 

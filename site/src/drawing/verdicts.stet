@@ -4,33 +4,23 @@ import math { tau }
 import vectors { vec2 }
 import ../rules/geometry { Box, Point, Vector }
 import ../rules/loss { Loss, Part }
-import ../rules/reading { Verdict }
 import ../rules/recipe { Word }
 import ../rules/score { Score }
 import ./camera { Camera, Place }
+import ./cause { cause_of }
 import ./cloth
-import ./marks { blue, draw_tag, red }
 import ./painter { Painter }
+import ./tag { draw_tag }
 
 // These are in the picture's units.
 const ring_radius = 16.0
 const half_a_tag = vec2(30.0, 11.0)
 
-// A stronger tint would be clipped on pale dough, and wash out the letters.
-pub data Style { tag: Literal, color: Literal, tint: Literal }
-
-pub table style_of(verdict: Verdict) -> Style {
-  :torn => Style { tag: "hole", color: red, tint: "#ff5a6e" }
-  :bare => Style { tag: "bare", color: blue, tint: "#46e6e6" }
-  else  => Style { tag: "thick", color: "#8a6425", tint: "#f0ee6e" }
-}
-
 pub fn draw_verdicts(painter: Painter, words: [Word], score: Score) {
   for i, word in words {
-    if score.losses[i] is some(loss) {
-      style = style_of(score.verdicts[i])
-      tint_part(painter, word.box, loss.part, style.tint)
-      draw_lines(painter, word.box, loss, style.color)
+    if score.losses[i] is some(loss) and cause_of(score.verdicts[i]) is some(cause) {
+      tint_part(painter, word.box, loss.part, cause.tint)
+      draw_lines(painter, word.box, loss, cause.color)
     } else {
       cloth.draw_word(painter, word, "rgb(62 30 8 / 0.62)")
     }
@@ -39,8 +29,8 @@ pub fn draw_verdicts(painter: Painter, words: [Word], score: Score) {
   // A tag can reach into the next row, whose marks mustn't go over it.
   for i, word in words {
     loss = score.losses[i] else continue
-    style = style_of(score.verdicts[i])
-    draw_tag(painter, style.tag, tag_spot(painter.camera, word.box, loss), style.color)
+    cause = cause_of(score.verdicts[i]) else continue
+    draw_tag(painter, cause.name, tag_spot(painter.camera, word.box, loss), cause.color)
   }
 }
 
