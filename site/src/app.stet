@@ -1,8 +1,6 @@
 import widgets/dialog
 import widgets/tooltips
 import ./advice { advice_on }
-import ./best_games
-import ./bests
 import ./controls { Controls }
 import ./dragging
 import ./flying
@@ -16,6 +14,7 @@ import ./results { Results }
 import ./rules/game { Game }
 import ./rules/replay
 import ./rules/sheet { Sheet }
+import ./saved_bests
 import ./session
 import ./sound
 import ./stage { Stage }
@@ -41,12 +40,10 @@ claim never uses replay.game_after except [session.restart, session.first_game]
 claim never uses Sheet.new except [Game.new, Game.step, forecast.follow_aim]
 
 // A best is saved only for a finished game, and all else that's saved is Mute and the tab's game.
-claim never uses bests.record except [play.finish_game]
-claim never uses best_games.offer except [play.finish_game]
+claim never uses saved_bests.record except [play.finish_game]
 
 claim never uses Storage.set except [
-  bests.record,
-  best_games.offer,
+  saved_bests.record,
   sound.toggle,
   tab_game.write_text,
   handover.write_note,

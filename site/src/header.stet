@@ -1,10 +1,10 @@
 // The title, the choice of recipe, and the tools.
 import icons { Icon }
-import ./bests
 import ./help { Help }
 import ./play
 import ./results { StarRow }
 import ./rules/recipe { Recipe }
+import ./saved_bests
 import ./session
 import ./sound
 
@@ -53,6 +53,6 @@ view RecipeButton(choice: Recipe) {
     on.click={if not is_chosen { start_over(choice) }}
   >
     {choice.label}
-    <StarRow stars={bests.best_for(choice).stars}/>
+    <StarRow stars={saved_bests.result_for(choice).stars}/>
   </button>
 }

@@ -2,7 +2,6 @@
 import fields
 import extra/data_table
 import widgets/tabs
-import ./best_games
 import ./marking
 import ./play
 import ./results { StarRow }
@@ -10,6 +9,7 @@ import ./rules/recipe { Recipe }
 import ./rules/game { tosses_per_game }
 import ./rules/line { Line, tosses_in }
 import ./rules/toss { Toss }
+import ./saved_bests
 import ./session
 import ./wording
 
@@ -92,7 +92,7 @@ view ThisGame(recipe: Recipe, lines: [Line]) {
 }
 
 view BestGame(recipe: Recipe) {
-  if best_games.best_game_for(recipe) is some(best) {
+  if saved_bests.game_for(recipe) is some(best) {
     <p class="best-score">
       <span>"{recipe.label}: {best.points.with_noun("point", "points")}"</span>
       <StarRow stars={best.stars}/>

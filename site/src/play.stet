@@ -2,19 +2,15 @@
 // the page what has happened.
 import widgets/dialog
 import ./aiming
-import ./best_games
-import ./bests
 import ./double_press
 import ./dragging
 import ./flying
 import ./marking
-import ./rules/best_game { FinishedGame }
 import ./rules/recipe { Recipe }
 import ./rules/toss { Toss }
+import ./saved_bests
 import ./session
 import ./tab_game
-
-pub var is_new_best_game = false
 
 // Asks the player first, if a new game would throw away one that's half played.
 pub fn may_start() -> Bool {
@@ -30,7 +26,7 @@ pub fn start(recipe: Recipe, old_tosses: List<Toss> = [], made: Size = 0) {
   aiming.reset(old_tosses, made)
   dragging.end()
   marking.reset()
-  @is_new_best_game = false
+  saved_bests.clear_news()
   double_press.start_timing()
   tab_game.save()
 }
@@ -53,9 +49,6 @@ pub fn finish_drag(pointer: Int) {
 task finish_game {
   run while session.current.phase is :scored(_)
 
-  :scored(result) = session.current.phase else return
-  bests.record(session.current.recipe, result)
-  finished = FinishedGame.of(session.current) else panic("a scored game is finished")
-  @is_new_best_game = best_games.offer(session.current.recipe, finished)
+  saved_bests.record(session.current)
   tab_game.save()
 }

@@ -1,12 +1,12 @@
 // What the draped sheet scored, and why.
 import browser
 import icons { Icon }
-import ./bests
 import ./drawing/cause { Cause, cause_of }
 import ./marking
 import ./play
 import ./rules/recipe { Recipe }
 import ./rules/score { Score, Stars, points_per_word }
+import ./saved_bests
 import ./session
 import ./stage
 import ./wording
@@ -39,10 +39,10 @@ pub view Results(recipe: Recipe, result: Score) {
       <Tally result={result}/>
       <div class="record">
         <small class="muted">
-          "Your best is {bests.best_for(recipe).points}, out of {result.most_points()}."
+          "Your best is {saved_bests.result_for(recipe).points}, out of {result.most_points()}."
         </small>
         <span role="status">
-          if play.is_new_best_game { <b>"New best game"</b> }
+          if saved_bests.is_new_best_game { <b>"New best game"</b> }
         </span>
       </div>
     </div>

@@ -1,5 +1,5 @@
 test "a good best is read, whatever is saved beside it" (
-  good: Best,
+  good: BestResult,
   texts: List<Text>?,
   points: Int,
   stars: Int,
@@ -14,9 +14,9 @@ test "a good best is read, whatever is saved beside it" (
     json.fill(`{"points":?}`, texts),
   )
   entries = each("{apple},{cherry}", "{cherry},{apple}")
-  expect read_bests(`{"by_recipe":{` + entries + `}}`)?.of_recipe(:apple) == good
+  expect read_best_results(`{"by_recipe":{` + entries + `}}`)?.of_recipe(:apple) == good
 }
 
-test "bests are read as they were saved" (bests: Bests) {
-  expect read_bests(json.encode(bests)) == bests
+test "bests are read as they were saved" (bests: BestResults) {
+  expect read_best_results(json.encode(bests)) == bests
 }
