@@ -48,12 +48,14 @@ pub type Game {
   claim every i, line in @lines {
     line == line_after(@recipe, tosses_in(@lines)[..i], line.toss)
   }
+  // The score is for the sheet as it landed, over this recipe's words.
   claim if @phase is :scored(earned) {
     earned == score_of(@dough, @recipe.words(), @recipe.table_top())
   }
   // Even in the air, the lines account for the tears that the dough had when it was last caught.
   claim dough_after(@recipe, tosses_in(@lines)) is some(caught)
     and caught.torn_count() == @lines.sum(line => line.tears())
+  // No toss is ever given back, and no hole ever heals.
   claim every method { carries_on(old self, self) }
   // The gauge's total weight never changes, and its torn weight never falls.
   claim every method {
@@ -63,12 +65,6 @@ pub type Game {
   claim every method {
     @tosses_made
       == old @tosses_made + if old @phase is :aiming and @phase is not :aiming { 1 } else { 0 }
-  }
-  // The score is for the sheet as it landed, over this recipe's words.
-  claim every method {
-    if old @phase is not :scored(_) and @phase is :scored(earned) {
-      earned == score_of(@dough, @recipe.words(), @recipe.table_top())
-    }
   }
   // The dough changes only in the air, and a score is final.
   claim every method { old @phase is :flying(_) or identical(@dough, old @dough) }
@@ -82,11 +78,7 @@ pub spec fn carries_on(before: Game, after: Game) -> Bool {
   after.recipe == before.recipe
     and after.tosses_made >= before.tosses_made
     and before.lines.is_prefix_of(after.lines)
-    and after.dough.patches.size == before.dough.patches.size
-    and every i, patch in before.dough.patches {
-      after.dough.patches[i].volume == patch.volume
-        and (after.dough.patches[i].is_torn or not patch.is_torn)
-    }
+    and keeps_its_patches(before.dough, after.dough)
 }
 
 pub proof fn tears_outlast_the_flight(game: Game) {
@@ -161,11 +153,6 @@ pub fn Game.step(edit self) {
   // A toss that lands is noted as it was thrown.
   claim if old @phase is :flying(before) and @phase is not :flying(_) {
     tosses_in(@lines) == old tosses_in(@lines) + [before.toss]
-  }
-
-  // No hole ever heals.
-  claim every i, patch in old @dough.patches {
-    if patch.is_torn { @dough.patches[i].is_torn }
   }
 
   if edit @phase is :flying(flight) {
