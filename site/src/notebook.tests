@@ -200,6 +200,18 @@ test "the sliders follow an old game from its first toss, until another way of s
   expect aim(tab) == "40 45 0 90"
 }
 
+test "a slider that's moved during a flight still goes to the old game's next toss" {
+  set_time_limit(120s)
+  tab = open_with_best_game()
+  play_best_from(tab, 1)
+  tab.click("Toss")
+  wait(1s)
+  tab.type("Spin", "10")
+  expect aim(tab) == "80 10 45 55"
+  wait(3s)
+  expect aim(tab) == "100 55 85 290"
+}
+
 test "the notebook works by keyboard" {
   set_time_limit(120s)
   tab = open_with_best_game()
